@@ -1,0 +1,47 @@
+// The names that the tide gives out.
+import random { Rng }
+import ./sand { Stretches }
+
+// Each has a different initial, which stands for the figure on a map.
+const beginnings: List<Text> = [
+  "Al", "Br", "Cor", "Dun", "El", "Fen", "Gal", "Hal", "Is", "Jun", "Kel", "Lor",
+  "Mar", "Ner", "Or", "Pel", "Quil", "Ros", "Sel", "Tam", "Ul", "Ver", "Win", "Yar",
+]
+
+// There are enough for two of the largest crowds. They're all one length, so that no name is the
+// start of another.
+const endings: List<Text> = [
+  "ada", "ain", "ana", "ard", "ary", "ash", "ava", "eda", "ell", "ena",
+  "ent", "ess", "eth", "ian", "ick", "ida", "ika", "ina", "ion", "ira",
+  "ith", "ock", "old", "oma", "ona", "ora", "ott", "ula", "und", "wen",
+]
+
+// Names a crowd, in alphabetical order, with none of the names from the tide before.
+pub fn deal(stretches: Stretches, previous: [Text], edit rng: Rng) -> List<Text> {
+  var taken = Set.of(previous), dealt = List<Text>()
+  order = rng.sample(beginnings, beginnings.size)
+  for index in 0..stretches * sand.figures_per_stretch {
+    beginning = order[index % order.size]
+    free = endings.map(ending => beginning + ending).filter(name => not taken.has(name))
+    name = rng.choice(free) else panic("there are enough names for two tides")
+    taken.add(name)
+    dealt.push(name)
+  }
+
+  dealt.sorted()
+}
+
+test "every name is new, even in the largest crowds" (seed: u64) {
+  var rng = random.new(seed), previous = List<Text>()
+  for stretches in [1, sand.max_stretches, sand.max_stretches, 1] {
+    names = deal(stretches, previous, edit rng)
+    expect Set.of(names).size == stretches * 8
+    expect Set.of(names).intersection(Set.of(previous)).is_empty()
+    previous = names
+  }
+}
+
+test "in a small crowd, everyone has their own initial" (seed: u64) {
+  var rng = random.new(seed)
+  expect Set.of(deal(3, [], edit rng).map(name => name[0])).size == 24
+}

@@ -1,0 +1,40 @@
+// The shape of the beach. The sea is to the north, and the dunes are to the south.
+
+// The beach is a row of stretches, and has more of them for a larger crowd.
+pub const stretch_width = 18
+pub const depth = 8
+pub const max_stretches = 40
+pub const figures_per_stretch = 8
+
+pub type Stretches = Int where 1 <= it <= max_stretches
+
+// A place on the beach, counted from its north-west corner.
+pub data Spot { x: Int, y: Int }
+
+// Where one place is, as seen from another.
+pub data Offset { east: Int, south: Int }
+
+pub table Direction | offset: Offset {
+  north             | Offset { east: 0, south: -1 }
+  south             | Offset { east: 0, south: 1 }
+  east              | Offset { east: 1, south: 0 }
+  west              | Offset { east: -1, south: 0 }
+}
+
+pub fn Spot.plus(self, offset: Offset) -> Spot {
+  Spot { x: @x + offset.east, y: @y + offset.south }
+}
+
+pub fn Spot.offset_to(self, other: Spot) -> Offset {
+  Offset { east: other.x - @x, south: other.y - @y }
+}
+
+pub fn Spot.is_on_sand(self, stretches: Stretches) -> Bool {
+  0 <= @x < stretches * stretch_width and 0 <= @y < depth
+}
+
+// For sight and reach, a diagonal counts as one pace.
+pub fn Offset.paces(self) -> Int { max(@east.abs(), @south.abs()) }
+
+// Nobody walks diagonally.
+pub fn Offset.steps(self) -> Int { @east.abs() + @south.abs() }
