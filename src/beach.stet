@@ -20,6 +20,12 @@ pub fn Beach.new(stretches: Stretches, previous_names: [Text], seed: u64) -> Bea
     figures.push(Figure { name, at: any_spot(rng.below(stretches), edit rng) })
   }
 
+  Beach.arranged(stretches, figures)
+}
+
+pub fn Beach.arranged(stretches: Stretches, take figures: List<Figure>) -> Beach {
+  require figures.all(figure => figure.at.is_on_sand(stretches))
+
   Beach { stretches, figures }
 }
 

@@ -1,0 +1,86 @@
+// Puts a View into words and a small map.
+import ./actions { Action }
+import ./sand { Offset }
+import ./view { sight, Sighting, View }
+
+// ## What's there
+
+// Returns a map of all that's in sight, with a line beside it for each figure.
+pub fn picture(seen: View) -> Text {
+  var captions: List<Text> = ["@ you, {seen.me.name}"]
+  for other in seen.others { captions.push(caption(other)) }
+
+  var lines = List<Text>()
+  for south in -sight..=sight {
+    var row = " "
+    for east in -sight..=sight { row.add(" {symbol(seen, Offset { east, south })}") }
+    lines.push(row)
+  }
+
+  lines.grow_to(captions.size, " ".repeat(lines[0].size))
+  for index, text in captions { lines[index].add("    {text}") }
+  lines.join("\n")
+}
+
+fn symbol(seen: View, offset: Offset) -> Text {
+  if offset.paces() == 0 { return "@" }
+  if seen.others.first_where(other => other.offset == offset) is some(other) {
+    return other.name.first_bytes(1)
+  }
+
+  spot = seen.me.at.plus(offset)
+  if spot.y < 0 { return "~" }
+  if not spot.is_on_sand(seen.stretches) { return "\"" }
+  "."
+}
+
+fn caption(other: Sighting) -> Text {
+  "{other.name.first_bytes(1)} {other.name}, {bearing(other.offset)}"
+}
+
+fn bearing(offset: Offset) -> Text {
+  var parts = List<Text>()
+  if offset.south < 0 { parts.push("{-offset.south} north") }
+  if offset.south > 0 { parts.push("{offset.south} south") }
+  if offset.east < 0 { parts.push("{-offset.east} west") }
+  if offset.east > 0 { parts.push("{offset.east} east") }
+  if parts.is_empty() { "right here" } else { parts.join(" ") }
+}
+
+// ## What has just happened
+
+// Tells one beat in one line, which is empty if there was nothing to see.
+pub fn news(before: View, after: View) -> Text {
+  var sentences = List<Text>()
+  if own_deed(after) is some(sentence) { sentences.push(sentence) }
+  for other in after.others {
+    is_new = not before.others.any(known => known.name == other.name)
+    if is_new {
+      sentences.push("{other.name} comes into sight, {bearing(other.offset)}.")
+    }
+
+    if is_new and other.did is :step(_) { continue }
+    if deed(other.did, "s") is some(words) { sentences.push("{other.name} {words}.") }
+  }
+
+  for known in before.others {
+    if not after.others.any(other => other.name == known.name) {
+      sentences.push("{known.name} is lost in the mist.")
+    }
+  }
+
+  sentences.join(" ")
+}
+
+fn own_deed(seen: View) -> Text? {
+  if seen.me.refusal is some(refusal) { return refusal.message }
+  "You {try deed(seen.me.did, "")}."
+}
+
+// `ending` goes on the verb, and is "s" for someone else's deed.
+fn deed(action: Action, ending: Str) -> Text? {
+  match action {
+    :rest => none
+    :step(direction) => "walk{ending} {direction.name}"
+  }
+}

@@ -1,0 +1,36 @@
+import ./beach { Beach }
+import ./staging { stage }
+
+// Plays a beat, and returns what Ann is told.
+fn told(edit beach: Beach, attempts: [Action]) -> Text {
+  before = View(beach, 0)
+  beach.advance(attempts)
+  news(before, View(beach, 0))
+}
+
+test "the map shows three paces each way" {
+  beach = stage(["....B.", ".A...C"])
+  expect picture(View(beach, 0)).lines() == [
+    `  ~ ~ ~ ~ ~ ~ ~    @ you, Ann`,
+    `  ~ ~ ~ ~ ~ ~ ~    B Bob, 1 north 3 east`,
+    `  " " . . . . B`,
+    `  " " . @ . . .`,
+    `  " " . . . . .`,
+    `  " " . . . . .`,
+    `  " " . . . . .`,
+  ]
+}
+
+test "what happens out of sight isn't told" {
+  var beach = stage(["A....B"])
+  expect told(edit beach, [:rest, :step(:west)]) == ""
+  expect told(edit beach, [:rest, :step(:west)]) == "Bob comes into sight, 3 east."
+  expect told(edit beach, [:step(:north), :step(:south)]) == "The sand ends there. Bob walks south."
+  expect told(edit beach, [:step(:south), :step(:east)])
+    == "You walk south. Bob is lost in the mist."
+}
+
+test "someone else's mistake looks like standing still" {
+  var beach = stage(["AB"])
+  expect told(edit beach, [:rest, :step(:north)]) == ""
+}
