@@ -1,20 +1,66 @@
 // What a player can type.
+import ./actions { Action }
+import ./sand { Direction }
+import ./tide { beats_per_tide }
 
-pub type Command = help | quit
+pub type Command = act(List<Action>) | stop | look | help | quit
 
 pub const help = """
-  help              this list
-  quit              go home
+  Everyone does one thing each beat. You can plan ahead, as in: e 3 n
+    n s e w     walk a step
+    wait        stand still
+  These take no time, and nobody sees them:
+    stop        forget your plan
+    look        draw the map (an empty line does too)
+    help        this list
+    quit        go home
+  On the map: @ you  ~ sea  " dunes
   """
 
 pub fn parse(line: Str) -> Command? {
   lowered = line.lower_ascii()
-  match lowered.words().list() {
+  words = lowered.words().list()
+  match words {
+    [] | ["look"] | ["l"] => :look
+    ["stop"] => :stop
     ["help"] | ["?"] => :help
     ["quit"] => :quit
+    else => :act(try parse_plan(words))
+  }
+}
+
+// Each action may be followed by how many times to do it.
+fn parse_plan(words: [Str]) -> List<Action>? {
+  var plan = List<Action>(), repeatable: Action? = none
+  for word in words {
+    if word.to_int() is some(times) {
+      if not (1 <= times <= beats_per_tide) { return none }
+      plan.grow_by(times - 1, try repeatable.take())
+    } else {
+      action = try parse_action(word)
+      plan.push(action)
+      repeatable = action
+    }
+  }
+
+  plan
+}
+
+fn parse_action(word: Str) -> Action? {
+  for direction in Direction.all {
+    if word == direction.name or word == direction.name.first_bytes(1) { return :step(direction) }
+  }
+
+  match word {
+    "wait" => :rest
     else => none
   }
 }
 
 expect parse("  HELP ") == :help
-expect parse("help me") is none
+expect parse("") == :look
+expect parse("e 2 North wait") == :act([:step(:east), :step(:east), :step(:north), :rest])
+
+test "a plan with a mistake in it is refused whole" {
+  expect parse(each("n fly", "3", "n 0", "n -1", "n 81", "n 2 2", "help me")) is none
+}

@@ -1,10 +1,10 @@
 // These tests run the real main on a simulated network and clock.
-import server/scenarios { checkpoint, send_sigterm, write_bytes }
+import server/scenarios { checkpoint, close, send_sigterm, wait, write_bytes, write_bytes_until }
 
 with scenarios
 
 fn with_server(scenario: fn()) {
-  scenarios.run(main, settings: ["--listen", "127.0.0.1:8090"], scenario)
+  scenarios.run(main, settings: ["--listen", "127.0.0.1:8090", "--beat", "1s"], scenario)
 }
 
 // Sends text on the named connection, which stays open, and returns what has arrived.
@@ -13,6 +13,20 @@ fn send(connection: Str, text: Str) -> Text {
 }
 
 fn receive(connection: Str) -> Text { send(connection, "") }
+
+// Returns all that arrives until `marker` has.
+fn receive_until(connection: Str, marker: Str) -> Text {
+  reply = write_bytes_until(connection, "", 3m, so_far => so_far.bytes().contains(marker))
+  expect reply.bytes().contains(marker)
+  reply.bytes().utf8_lossy()
+}
+
+// Waits for the next tide, and returns the name that it gives.
+fn await_name(connection: Str) -> Text {
+  text = receive_until(connection, "Your name is ")
+  (_, rest) = text.cut_text("Your name is ")
+  (rest else panic("it has arrived")).cut('.').0
+}
 
 test "a visitor is welcomed, forgiven a typing mistake, and can leave" {
   with_server(() => {
@@ -37,10 +51,42 @@ test "a line that's too long ends the connection" {
 
 test "a shutdown doesn't wait for the players" {
   with_server(() => {
-    _ = receive("ann")
+    _ = await_name("ann")
     since = checkpoint()
     send_sigterm()
     expect since.exit_codes() == [0]
     expect checkpoint().at - since.at < 1000
+  })
+}
+
+test "a newcomer waits for the next tide, which renames everyone" {
+  with_server(() => {
+    first_name = await_name("ann")
+    expect receive("bob").ends_with("The next tide is due in 100 seconds.\n")
+    expect send("bob", "look\n") == "You are up on the dunes, waiting for the tide.\n"
+
+    _ = receive_until("ann", "THE EBB")
+    expect Set.of([first_name, await_name("ann"), await_name("bob")]).size == 3
+  })
+}
+
+test "typing faster doesn't make anyone walk faster" {
+  with_server(() => {
+    _ = await_name("ann")
+    _ = send("ann", "w 20\n")
+    _ = receive_until("ann", "The sand ends there.")
+    _ = send("ann", "e\n".repeat(10))
+    wait(3s)
+    expect receive("ann").count("You walk east.") == 3
+  })
+}
+
+test "a tide that everyone has left ends early" {
+  with_server(() => {
+    _ = await_name("ann")
+    _ = receive("bob")
+    close("ann")
+    wait(2s)
+    expect receive("bob") == "The next tide is due in 20 seconds.\n"
   })
 }

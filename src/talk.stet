@@ -4,11 +4,12 @@ import shared_state
 import tasks
 import server/listener
 import ./shore { Shared, VisitorId }
+import ./tide
 
 const max_line_size = 1_024
 
 pub const options: listener.Options = listener.Options {
-  max_connections: shore.max_visitors,
+  max_connections: tide.max_people,
   evict_when_full: :never,  // Someone who waits for the tide has no need to type.
   idle_timeout: 15m,
   shutdown_timeout: 4s,

@@ -1,5 +1,9 @@
 // One connected player: what they know, and what they have yet to be sent.
+import ./actions { Action }
 import ./commands
+import ./narration
+import ./tide { beats_per_tide }
+import ./view { View }
 
 const max_outbox_size = 128 << 10  // A client that falls further behind than this is disconnected.
 
@@ -8,16 +12,23 @@ const welcome = """
   Type help for the commands.
   """
 
+const still_waiting = "You are up on the dunes, waiting for the tide."
+
 // If `is_last` is set, the connection ends after this text.
 pub data Outbox { text: Text = "", is_last: Bool = false }
 
-pub type Visitor { outbox: Outbox = Outbox {} }
+// A visitor's part in the tide that's in.
+type Outing { seen: View, plan: List<Action> = [], is_map_due: Bool = false }
+
+pub type Visitor { outbox: Outbox = Outbox {}, outing: Outing? = none }
 
 pub fn Visitor.new() -> Visitor {
   var visitor = Visitor {}
   visitor.tell(welcome)
   visitor
 }
+
+// ## Output
 
 pub fn Visitor.tell(edit self, message: Str) {
   if @outbox.is_last { return }
@@ -30,9 +41,14 @@ pub fn Visitor.has_output(self) -> Bool { not @outbox.text.is_empty() }
 
 pub fn Visitor.take_outbox(edit self) -> Outbox { replace(edit @outbox, Outbox {}) }
 
+// ## Commands
+
 pub fn Visitor.obey(edit self, line: Str) {
   command = commands.parse(line) else return @tell("The wind takes your words. Type help.")
   match command {
+    :act(plan) => @on_the_beach(outing => outing.extend_plan(plan))
+    :stop => @on_the_beach(outing => outing.stop())
+    :look => @on_the_beach(outing => narration.picture(outing.seen))
     :help => @tell(commands.help)
     :quit => {
       @tell("You walk home over the dunes.")
@@ -41,10 +57,53 @@ pub fn Visitor.obey(edit self, line: Str) {
   }
 }
 
-test "a client that never reads is cut off" {
-  var visitor = Visitor()
-  for _ in 0..10_000 { visitor.obey("help") }
-  outbox = visitor.take_outbox()
-  expect outbox.is_last and outbox.text.ends_with("You fell too far behind.\n")
-  expect outbox.text.size < max_outbox_size + 100
+// Runs a command that needs a tide, and tells the visitor its reply, if it has one.
+fn Visitor.on_the_beach(edit self, command: fn(edit Outing) -> Text?) {
+  edit outing = @outing else return @tell(still_waiting)
+  reply = command(edit outing) else return
+  @tell(reply)
+}
+
+fn Outing.extend_plan(edit self, plan: [Action]) -> Text? {
+  if @plan.size + plan.size > beats_per_tide { return "That's more than a tide has time for." }
+  @plan.extend(plan)
+  none
+}
+
+fn Outing.stop(edit self) -> Text {
+  @plan.clear()
+  "You forget your plan."
+}
+
+// ## The tide
+
+pub fn Visitor.flood(edit self, number: Int, seen: View) {
+  @tell("\nTIDE {number} comes in. Your name is {seen.me.name}.\n{narration.picture(seen)}")
+  @outing = Outing { seen }
+}
+
+pub fn Visitor.take_choice(edit self) -> Action {
+  edit outing = @outing else panic("only those on the beach are asked")
+  outing.is_map_due = outing.plan.size == 1
+  if outing.plan.is_empty() { :rest } else { outing.plan.remove(0) }
+}
+
+// Tells what happened in a beat, and draws the map if a plan has just ended.
+pub fn Visitor.show(edit self, seen: View) {
+  edit outing = @outing else panic("only those on the beach are shown it")
+  news = narration.news(outing.seen, seen)
+  outing.seen = seen
+  if seen.me.refusal is not none {
+    outing.plan.clear()
+    outing.is_map_due = true
+  }
+
+  is_map_due = outing.is_map_due
+  if not news.is_empty() { @tell(news) }
+  if is_map_due { @tell(narration.picture(seen)) }
+}
+
+pub fn Visitor.ebb(edit self) {
+  @outing = none
+  @tell("\nTHE EBB")
 }

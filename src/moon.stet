@@ -1,0 +1,43 @@
+// Brings the tides in and out. This task owns the Tide, and gives the shore only what each person
+// sees, so no connection can reach the secret.
+import shared_state
+import tasks
+import ./shore { Shared, VisitorId }
+import ./tide { Luck, Tide }
+
+pub fn run(beat: Duration) {
+  var number = 0, names = List<Text>()
+  while tasks.sleep(beat) is :woke {
+    party = shared_state.change(Shared, (state, _) => state.count_down()) else continue
+    number += 1
+    names = play_tide(number, party, names, beat) else return
+  }
+}
+
+// Returns the names that were used, or none if the server is shutting down.
+fn play_tide(
+  number: Int,
+  party: [VisitorId],
+  previous_names: [Text],
+  beat: Duration,
+) -> List<Text>? {
+  var tide = Tide(party.size, previous_names, Luck { scenery: new_seed(), secrets: new_seed() })
+  first_views = tide.views()
+  shared_state.change(Shared, (state, tx) => state.flood(edit tx, number, party, first_views))
+
+  while tide.beats_left > 0 {
+    if tasks.sleep(beat) is not :woke { return none }
+    choices = shared_state.change(Shared, (state, _) => state.take_choices(party))
+    if choices.all(choice => choice is none) { break }
+
+    tide.advance(choices)
+    views = tide.views()
+    beats_left = tide.beats_left
+    shared_state.change(Shared, (state, tx) => state.show(edit tx, party, views, beats_left))
+  }
+
+  shared_state.change(Shared, (state, tx) => state.ebb(edit tx, party))
+  tide.beach.figures.map(figure => figure.name)
+}
+
+fn new_seed() -> u64 { Random.bytes(8).load_le64(0) }

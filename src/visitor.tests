@@ -1,0 +1,44 @@
+import ./staging { stage }
+
+fn on_beach(rows: [Str]) -> Visitor {
+  var visitor = Visitor()
+  visitor.flood(1, View(stage(rows), 0))
+  _ = visitor.take_outbox()
+  visitor
+}
+
+fn Visitor.reply(edit self, line: Str) -> Text {
+  @obey(line)
+  @take_outbox().text.trim_end()
+}
+
+test "a client that never reads is cut off" {
+  var visitor = Visitor()
+  for _ in 0..10_000 { visitor.obey("help") }
+  outbox = visitor.take_outbox()
+  expect outbox.is_last and outbox.text.ends_with("You fell too far behind.\n")
+  expect outbox.text.size < max_outbox_size + 100
+}
+
+test "a plan is followed in order, until it's stopped" {
+  var visitor = on_beach(["A"])
+  expect visitor.reply("e") == "" and visitor.reply("s 79") == ""
+  expect visitor.reply("w") == "That's more than a tide has time for."
+  expect visitor.take_choice() == :step(:east)
+  expect visitor.take_choice() == :step(:south)
+  expect visitor.reply("stop") == "You forget your plan."
+  expect visitor.take_choice() == :rest
+}
+
+test "an action that's refused ends the plan" {
+  var visitor = on_beach(["A"]), beach = stage(["A"])
+  visitor.obey("n e")
+  beach.advance([visitor.take_choice()])
+  visitor.show(View(beach, 0))
+  expect visitor.take_choice() == :rest
+}
+
+test "no line upsets a visitor" (lines: List<Text>) {
+  var visitor = each(Visitor(), on_beach(["AB"]))
+  for line in lines { visitor.obey(line) }
+}
