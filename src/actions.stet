@@ -1,9 +1,13 @@
 // What a figure can do with one beat. People and copies choose from the same actions.
 import ./sand { Direction }
 
-pub type Action = rest | step(Direction)
+pub type Action = rest | step(Direction) | gather | stack
 
 // Why an action can't be done.
 pub table Refusal | message: Str {
   edge            | "The sand ends there."
+  no_shell        | "There's no shell in reach."
+  hands_full      | "You can't carry any more shells."
+  hands_empty     | "You have no shell to stack."
+  no_room         | "There's no room for a cairn here."
 }

@@ -1,4 +1,5 @@
 import ./sand { Direction }
+import ./staging { stage }
 
 test "a figure walks until the sand ends" {
   var beach = Beach(1, [], 1)
@@ -26,4 +27,27 @@ test "nobody takes more than a step in a beat" (seed: u64, beats: List<[Action; 
       expect before[index].at.offset_to(figure.at).steps() <= 1 and figure.at.is_on_sand(1)
     }
   }
+}
+
+test "only one figure gets a shell, and only from next to it" {
+  var beach = stage(["A*B.*"])
+  beach.advance([:gather, :gather])
+  expect beach.figures.map(figure => figure.shells) == [1, 0]
+  expect beach.figures[1].refusal == :no_shell
+}
+
+test "two hands hold three shells, which make a cairn" {
+  var beach = stage(["*A*", "**."])
+  for _ in 0..4 { beach.advance([:gather]) }
+  expect beach.figures[0].shells == 3 and beach.figures[0].refusal == :hands_full
+
+  for _ in 0..4 { beach.advance([:stack]) }
+  expect beach.figures[0].stacked == 3 and beach.figures[0].refusal == :hands_empty
+  expect beach.ground.at(Spot { x: 1, y: 0 }) == :cairn
+}
+
+test "a shell is kept if there's no room to stack it" {
+  var beach = stage(["^^A*", "^^"])
+  for action in [Action.gather, :step(:west), :step(:west), :stack] { beach.advance([action]) }
+  expect beach.figures[0].shells == 1 and beach.figures[0].refusal == :no_room
 }

@@ -8,13 +8,15 @@ pub type Command = act(List<Action>) | stop | look | help | quit
 pub const help = """
   Everyone does one thing each beat. You can plan ahead, as in: e 3 n
     n s e w     walk a step
+    take        pick up a shell that's next to you
+    stack       put a shell on a cairn, or begin one
     wait        stand still
   These take no time, and nobody sees them:
     stop        forget your plan
     look        draw the map (an empty line does too)
     help        this list
     quit        go home
-  On the map: @ you  ~ sea  " dunes
+  On the map: @ you  * shell  1 2 ^ a growing cairn  ~ sea  " dunes
   """
 
 pub fn parse(line: Str) -> Command? {
@@ -52,6 +54,8 @@ fn parse_action(word: Str) -> Action? {
   }
 
   match word {
+    "take" | "t" => :gather
+    "stack" => :stack
     "wait" => :rest
     else => none
   }

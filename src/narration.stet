@@ -1,5 +1,6 @@
 // Puts a View into words and a small map.
 import ./actions { Action }
+import ./ground { Thing }
 import ./sand { Offset }
 import ./view { sight, Sighting, View }
 
@@ -7,8 +8,8 @@ import ./view { sight, Sighting, View }
 
 // Returns a map of all that's in sight, with a line beside it for each figure.
 pub fn picture(seen: View) -> Text {
-  var captions: List<Text> = ["@ you, {seen.me.name}"]
-  for other in seen.others { captions.push(caption(other)) }
+  var captions: List<Text> = [own_caption(seen)]
+  for other in seen.others { captions.push(caption(seen, other)) }
 
   var lines = List<Text>()
   for south in -sight..=sight {
@@ -31,11 +32,26 @@ fn symbol(seen: View, offset: Offset) -> Text {
   spot = seen.me.at.plus(offset)
   if spot.y < 0 { return "~" }
   if not spot.is_on_sand(seen.stretches) { return "\"" }
-  "."
+  thing_at(seen, offset)?.symbol else "."
 }
 
-fn caption(other: Sighting) -> Text {
-  "{other.name.first_bytes(1)} {other.name}, {bearing(other.offset)}"
+fn thing_at(seen: View, offset: Offset) -> Thing? {
+  seen.landmarks.first_where(landmark => landmark.offset == offset)?.thing
+}
+
+fn own_caption(seen: View) -> Text {
+  shells = seen.me.shells.with_noun("shell", "shells")
+  "@ you, {seen.me.name}, with {shells}{underfoot(seen, Offset { east: 0, south: 0 })}"
+}
+
+// Names what a figure hides on the map.
+fn underfoot(seen: View, offset: Offset) -> Text {
+  thing = thing_at(seen, offset) else return ""
+  ", on {thing.symbol}"
+}
+
+fn caption(seen: View, other: Sighting) -> Text {
+  "{other.name.first_bytes(1)} {other.name}, {bearing(other.offset)}{underfoot(seen, other.offset)}"
 }
 
 fn bearing(offset: Offset) -> Text {
@@ -82,5 +98,7 @@ fn deed(action: Action, ending: Str) -> Text? {
   match action {
     :rest => none
     :step(direction) => "walk{ending} {direction.name}"
+    :gather => "pick{ending} up a shell"
+    :stack => "stack{ending} a shell"
   }
 }

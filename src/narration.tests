@@ -11,7 +11,7 @@ fn told(edit beach: Beach, attempts: [Action]) -> Text {
 test "the map shows three paces each way" {
   beach = stage(["....B.", ".A...C"])
   expect picture(View(beach, 0)).lines() == [
-    `  ~ ~ ~ ~ ~ ~ ~    @ you, Ann`,
+    `  ~ ~ ~ ~ ~ ~ ~    @ you, Ann, with 0 shells`,
     `  ~ ~ ~ ~ ~ ~ ~    B Bob, 1 north 3 east`,
     `  " " . . . . B`,
     `  " " . @ . . .`,
@@ -33,4 +33,13 @@ test "what happens out of sight isn't told" {
 test "someone else's mistake looks like standing still" {
   var beach = stage(["AB"])
   expect told(edit beach, [:rest, :step(:north)]) == ""
+}
+
+test "the map shows shells and cairns, and says what's under a figure" {
+  var beach = stage(["A*2^*", "B"])
+  expect told(edit beach, [:gather, :rest]) == "You pick up a shell."
+  expect told(edit beach, [:stack, :rest]) == "You stack a shell."
+  lines = picture(View(beach, 0)).lines()
+  expect lines[0].ends_with("@ you, Ann, with 0 shells, on 1")
+  expect lines[3] == `  " " " @ . 2 ^`
 }

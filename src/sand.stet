@@ -1,4 +1,5 @@
 // The shape of the beach. The sea is to the north, and the dunes are to the south.
+import random { Rng }
 
 // The beach is a row of stretches, and has more of them for a larger crowd.
 pub const stretch_width = 18
@@ -38,3 +39,17 @@ pub fn Offset.paces(self) -> Int { max(@east.abs(), @south.abs()) }
 
 // Nobody walks diagonally.
 pub fn Offset.steps(self) -> Int { @east.abs() + @south.abs() }
+
+// Lists the offsets of up to this many paces, nearest first.
+pub fn offsets_within(paces: Int) -> List<Offset> {
+  var offsets = List<Offset>()
+  for south in -paces..=paces {
+    for east in -paces..=paces { offsets.push(Offset { east, south }) }
+  }
+
+  offsets.sorted_by(offset => offset.steps())
+}
+
+pub fn any_spot(stretch: Int, edit rng: Rng) -> Spot {
+  Spot { x: stretch * stretch_width + rng.below(stretch_width), y: rng.below(depth) }
+}

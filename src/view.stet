@@ -1,14 +1,23 @@
 // What one figure can see. A player's screen is written from a View, and a copy chooses from one.
 import ./actions { Action }
 import ./beach { Beach, Figure }
+import ./ground { Thing }
 import ./sand { Offset, Stretches }
 
 pub const sight = 3
+const within_sight: List<Offset> = sand.offsets_within(sight)
 
 // Another figure, as it looks from where I stand.
 pub data Sighting { name: Text, offset: Offset, did: Action }
 
-pub data View { stretches: Stretches, me: Figure, others: List<Sighting> }
+pub data Landmark { thing: Thing, offset: Offset }
+
+pub data View {
+  stretches: Stretches,
+  me: Figure,
+  others: List<Sighting>,     // in the order of their names
+  landmarks: List<Landmark>,  // nearest first
+}
 
 pub fn View.new(beach: Beach, figure: Size) -> View {
   me = beach.figures[figure]
@@ -20,5 +29,10 @@ pub fn View.new(beach: Beach, figure: Size) -> View {
     }
   }
 
-  View { stretches: beach.stretches, me, others }
+  landmarks = within_sight.filter_map(offset => Landmark {
+    thing: try beach.ground.at(me.at.plus(offset)),
+    offset,
+  })
+
+  View { stretches: beach.ground.stretches, me, others, landmarks }
 }

@@ -1,0 +1,75 @@
+// What lies on the sand.
+import random { Rng }
+import ./actions { Refusal }
+import ./sand { Offset, Spot, Stretches }
+
+pub const reach = 1
+const within_reach: List<Offset> = sand.offsets_within(reach)
+
+// These are for each stretch.
+const shells_at_flood = 14
+const beats_per_new_shell = 2
+
+// A cairn takes three shells: its footing, its waist and its top.
+pub table Thing | symbol: Str {
+  shell         | "*"
+  footing       | "1"
+  waist         | "2"
+  cairn         | "^"
+}
+
+pub type Ground { pub readonly stretches: Stretches, things: Map<Spot, Thing>, waves: Rng? }
+
+pub fn Ground.new(stretches: Stretches, seed: u64) -> Ground {
+  var ground = Ground { stretches, things: Map(), waves: random.new(seed) }
+  for _ in 0..shells_at_flood { ground.wash_up(:shell) }
+  ground
+}
+
+// One stretch with just these things, on which nothing washes up.
+pub fn Ground.calm(take things: Map<Spot, Thing>) -> Ground {
+  Ground { stretches: 1, things, waves: none }
+}
+
+pub fn Ground.at(self, spot: Spot) -> Thing? { @things.get(spot) }
+
+// Replaces some of what has been gathered.
+pub fn Ground.wash(edit self, beat: Int) {
+  if beat % beats_per_new_shell == 0 { @wash_up(:shell) }
+}
+
+// Throws one onto each stretch, where it stays if it lands on bare sand.
+fn Ground.wash_up(edit self, thing: Thing) {
+  edit waves = @waves else return
+  for stretch in 0..@stretches {
+    spot = sand.any_spot(stretch, edit waves)
+    if not @things.has(spot) { @things[spot] = thing }
+  }
+}
+
+// Finds the nearest spot in reach whose contents are wanted.
+fn Ground.nearest(self, from: Spot, is_wanted: fn(Thing?) -> Bool) -> Spot? {
+  for offset in within_reach {
+    spot = from.plus(offset)
+    if spot.is_on_sand(@stretches) and is_wanted(@at(spot)) { return spot }
+  }
+
+  none
+}
+
+pub fn Ground.gather(edit self, from: Spot) {
+  spot = @nearest(from, thing => thing == :shell) else fail Refusal.no_shell
+  @things.swap_remove(spot)
+}
+
+// Adds a shell to an unfinished cairn, or else begins one.
+pub fn Ground.stack(edit self, from: Spot) {
+  if @nearest(from, thing => thing == :waist) is some(spot) {
+    @things[spot] = :cairn
+  } else if @nearest(from, thing => thing == :footing) is some(spot) {
+    @things[spot] = :waist
+  } else {
+    spot = @nearest(from, thing => thing is none) else fail Refusal.no_room
+    @things[spot] = :footing
+  }
+}
