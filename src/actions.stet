@@ -1,7 +1,9 @@
 // What a figure can do with one beat. People and copies choose from the same actions.
 import ./sand { Direction }
 
-pub type Action = rest | step(Direction) | gather | stack
+pub type Gesture = wave | nod | bow | shrug | beckon | dance
+
+pub type Action = rest | step(Direction) | gather | stack | gesture(Gesture)
 
 // Why an action can't be done.
 pub table Refusal | message: Str {

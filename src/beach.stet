@@ -58,7 +58,7 @@ fn Figure.attempt(edit self, action: Action, edit ground: Ground) {
 
 fn Figure.act(edit self, action: Action, edit ground: Ground) {
   match action {
-    :rest => {}
+    :rest | :gesture(_) => {}
     :step(direction) => {
       next = @at.plus(direction.offset)
       if not next.is_on_sand(ground.stretches) { fail Refusal.edge }

@@ -1,5 +1,5 @@
 // What a player can type.
-import ./actions { Action }
+import ./actions { Action, Gesture }
 import ./sand { Direction }
 import ./tide { beats_per_tide }
 
@@ -10,6 +10,8 @@ pub const help = """
     n s e w     walk a step
     take        pick up a shell that's next to you
     stack       put a shell on a cairn, or begin one
+    wave nod bow shrug beckon dance
+                gesture to everyone in sight
     wait        stand still
   These take no time, and nobody sees them:
     stop        forget your plan
@@ -57,7 +59,7 @@ fn parse_action(word: Str) -> Action? {
     "take" | "t" => :gather
     "stack" => :stack
     "wait" => :rest
-    else => none
+    else => :gesture(try Gesture.from_name(word))
   }
 }
 

@@ -100,5 +100,6 @@ fn deed(action: Action, ending: Str) -> Text? {
     :step(direction) => "walk{ending} {direction.name}"
     :gather => "pick{ending} up a shell"
     :stack => "stack{ending} a shell"
+    :gesture(gesture) => "{gesture.name}{ending}"
   }
 }

@@ -43,3 +43,9 @@ test "the map shows shells and cairns, and says what's under a figure" {
   expect lines[0].ends_with("@ you, Ann, with 0 shells, on 1")
   expect lines[3] == `  " " " @ . 2 ^`
 }
+
+test "a gesture carries only as far as sight" {
+  var beach = stage(["A..BC"])
+  expect told(edit beach, [:gesture(:bow), :gesture(:wave), :gesture(:dance)])
+    == "You bow. Bob waves."
+}
