@@ -3,7 +3,10 @@ import ./sand { Direction }
 
 pub type Gesture = wave | nod | bow | shrug | beckon | dance
 
-pub type Action = rest | step(Direction) | gather | stack | gesture(Gesture)
+// The tasks that need two: turning a boulder over, and raising a capstone onto a cairn.
+pub type Task = lift | crown
+
+pub type Action = rest | step(Direction) | gather | stack | gesture(Gesture) | take_hold(Task)
 
 // Why an action can't be done.
 pub table Refusal | message: Str {
@@ -12,4 +15,7 @@ pub table Refusal | message: Str {
   hands_full      | "You can't carry any more shells."
   hands_empty     | "You have no shell to stack."
   no_room         | "There's no room for a cairn here."
+  no_boulder      | "There's no boulder in reach with a side free."
+  no_cairn        | "There's no finished cairn in reach with a side free."
+  holding         | "You already have hold of something. Step away to let go."
 }

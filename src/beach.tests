@@ -1,3 +1,4 @@
+import ./ground { Thing }
 import ./sand { Direction }
 import ./staging { stage }
 
@@ -50,4 +51,49 @@ test "a shell is kept if there's no room to stack it" {
   var beach = stage(["^^A*", "^^"])
   for action in [Action.gather, :step(:west), :step(:west), :stack] { beach.advance([action]) }
   expect beach.figures[0].shells == 1 and beach.figures[0].refusal == :no_room
+}
+
+const lift = Action.take_hold(:lift)
+
+fn Beach.pause(edit self, beats: Int) {
+  for _ in 0..beats { @advance(List.filled(@figures.size, Action.rest)) }
+}
+
+test "a task takes two figures five beats" {
+  (task, row, after) = each<(Task, Text, Thing?)>((:lift, "A#B", none), (:crown, "A^B", :crowned))
+  var beach = stage([row])
+  beach.advance([:take_hold(task), :rest])
+  beach.pause(20)
+  beach.advance([:gesture(:nod), :take_hold(task)])
+  beach.pause(3)
+  expect beach.feats == []
+
+  beach.pause(1)
+  expect beach.feats == [Feat { task, first: 0, second: 1 }]
+  expect beach.ground.at(Spot { x: 1, y: 0 }) == after
+
+  beach.advance([:take_hold(task), :take_hold(task)])
+  beach.pause(20)
+  expect beach.feats.size == 1
+}
+
+test "stepping away calls a task off, and the next partner starts afresh" {
+  var beach = stage(["A#B", ".C"])
+  beach.advance([lift, lift, lift])
+  expect beach.figures[2].refusal == :no_boulder
+
+  beach.pause(3)
+  beach.advance([:rest, :step(:east), lift])
+  beach.pause(3)
+  expect beach.feats == []
+
+  beach.pause(1)
+  expect beach.feats == [Feat { task: :lift, first: 0, second: 2 }]
+}
+
+test "two figures at different boulders lift neither" {
+  var beach = stage(["#AB#"])
+  beach.advance([lift, lift])
+  beach.pause(20)
+  expect beach.feats == []
 }

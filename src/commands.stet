@@ -10,6 +10,8 @@ pub const help = """
     n s e w     walk a step
     take        pick up a shell that's next to you
     stack       put a shell on a cairn, or begin one
+    lift        take hold of a boulder that's next to you (needs two)
+    crown       take hold of a finished cairn's capstone (needs two)
     wave nod bow shrug beckon dance
                 gesture to everyone in sight
     wait        stand still
@@ -18,7 +20,7 @@ pub const help = """
     look        draw the map (an empty line does too)
     help        this list
     quit        go home
-  On the map: @ you  * shell  1 2 ^ a growing cairn  ~ sea  " dunes
+  On the map: @ you  * shell  1 2 ^ a growing cairn  ! crowned  # boulder  ~ sea  " dunes
   """
 
 pub fn parse(line: Str) -> Command? {
@@ -58,6 +60,8 @@ fn parse_action(word: Str) -> Action? {
   match word {
     "take" | "t" => :gather
     "stack" => :stack
+    "lift" => :take_hold(:lift)
+    "crown" => :take_hold(:crown)
     "wait" => :rest
     else => :gesture(try Gesture.from_name(word))
   }

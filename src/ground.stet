@@ -1,6 +1,6 @@
 // What lies on the sand.
 import random { Rng }
-import ./actions { Refusal }
+import ./actions { Refusal, Task }
 import ./sand { Offset, Spot, Stretches }
 
 pub const reach = 1
@@ -9,6 +9,8 @@ const within_reach: List<Offset> = sand.offsets_within(reach)
 // These are for each stretch.
 const shells_at_flood = 14
 const beats_per_new_shell = 2
+const boulders_at_flood = 4
+const beats_per_new_boulder = 12
 
 // A cairn takes three shells: its footing, its waist and its top.
 pub table Thing | symbol: Str {
@@ -16,12 +18,20 @@ pub table Thing | symbol: Str {
   footing       | "1"
   waist         | "2"
   cairn         | "^"
+  crowned       | "!"
+  boulder       | "#"
+}
+
+pub table needed_for(task: Task) -> Thing {
+  :lift  => :boulder
+  :crown => :cairn
 }
 
 pub type Ground { pub readonly stretches: Stretches, things: Map<Spot, Thing>, waves: Rng? }
 
 pub fn Ground.new(stretches: Stretches, seed: u64) -> Ground {
   var ground = Ground { stretches, things: Map(), waves: random.new(seed) }
+  for _ in 0..boulders_at_flood { ground.wash_up(:boulder) }
   for _ in 0..shells_at_flood { ground.wash_up(:shell) }
   ground
 }
@@ -33,9 +43,10 @@ pub fn Ground.calm(take things: Map<Spot, Thing>) -> Ground {
 
 pub fn Ground.at(self, spot: Spot) -> Thing? { @things.get(spot) }
 
-// Replaces some of what has been gathered.
+// Replaces some of what has been taken.
 pub fn Ground.wash(edit self, beat: Int) {
   if beat % beats_per_new_shell == 0 { @wash_up(:shell) }
+  if beat % beats_per_new_boulder == 0 { @wash_up(:boulder) }
 }
 
 // Throws one onto each stretch, where it stays if it lands on bare sand.
@@ -47,29 +58,45 @@ fn Ground.wash_up(edit self, thing: Thing) {
   }
 }
 
-// Finds the nearest spot in reach whose contents are wanted.
-fn Ground.nearest(self, from: Spot, is_wanted: fn(Thing?) -> Bool) -> Spot? {
+// Finds the nearest spot in reach that's wanted.
+fn Ground.nearest(self, from: Spot, is_wanted: fn(Spot) -> Bool) -> Spot? {
   for offset in within_reach {
     spot = from.plus(offset)
-    if spot.is_on_sand(@stretches) and is_wanted(@at(spot)) { return spot }
+    if spot.is_on_sand(@stretches) and is_wanted(spot) { return spot }
   }
 
   none
 }
 
 pub fn Ground.gather(edit self, from: Spot) {
-  spot = @nearest(from, thing => thing == :shell) else fail Refusal.no_shell
+  spot = @nearest(from, near => @at(near) == :shell) else fail Refusal.no_shell
   @things.swap_remove(spot)
 }
 
 // Adds a shell to an unfinished cairn, or else begins one.
 pub fn Ground.stack(edit self, from: Spot) {
-  if @nearest(from, thing => thing == :waist) is some(spot) {
+  if @nearest(from, near => @at(near) == :waist) is some(spot) {
     @things[spot] = :cairn
-  } else if @nearest(from, thing => thing == :footing) is some(spot) {
+  } else if @nearest(from, near => @at(near) == :footing) is some(spot) {
     @things[spot] = :waist
   } else {
-    spot = @nearest(from, thing => thing is none) else fail Refusal.no_room
+    spot = @nearest(from, near => @at(near) is none) else fail Refusal.no_room
     @things[spot] = :footing
+  }
+}
+
+// Finds somewhere to do a task. `held` has a spot once for each figure that has hold of it.
+pub fn Ground.site_for(self, task: Task, from: Spot, held: [Spot]) -> Spot {
+  @nearest(from, near => @at(near) == needed_for(task) and held.count(spot => spot == near) < 2)
+    else fail match task {
+      :lift => Refusal.no_boulder
+      :crown => Refusal.no_cairn
+    }
+}
+
+pub fn Ground.finish(edit self, task: Task, site: Spot) {
+  match task {
+    :lift => _ = @things.swap_remove(site)
+    :crown => @things[site] = :crowned
   }
 }

@@ -1,8 +1,13 @@
 // Puts a View into words and a small map.
-import ./actions { Action }
+import ./actions { Action, Task }
 import ./ground { Thing }
 import ./sand { Offset }
 import ./view { sight, Sighting, View }
+
+table burden(task: Task) -> Str {
+  :lift  => "a boulder"
+  :crown => "a capstone"
+}
 
 // ## What's there
 
@@ -41,7 +46,13 @@ fn thing_at(seen: View, offset: Offset) -> Thing? {
 
 fn own_caption(seen: View) -> Text {
   shells = seen.me.shells.with_noun("shell", "shells")
-  "@ you, {seen.me.name}, with {shells}{underfoot(seen, Offset { east: 0, south: 0 })}"
+  holding = if seen.me.grip is some(grip) and not grip.is_done {
+    ", holding {burden(grip.task)}"
+  } else {
+    ""
+  }
+
+  "@ you, {seen.me.name}, with {shells}{holding}{underfoot(seen, Offset { east: 0, south: 0 })}"
 }
 
 // Names what a figure hides on the map.
@@ -51,7 +62,14 @@ fn underfoot(seen: View, offset: Offset) -> Text {
 }
 
 fn caption(seen: View, other: Sighting) -> Text {
-  "{other.name.first_bytes(1)} {other.name}, {bearing(other.offset)}{underfoot(seen, other.offset)}"
+  holding = if other.hold is some(hold) and not hold.is_done {
+    ", holding {burden(hold.task)}"
+  } else {
+    ""
+  }
+
+  place = "{bearing(other.offset)}{underfoot(seen, other.offset)}"
+  "{other.name.first_bytes(1)} {other.name}, {place}{holding}"
 }
 
 fn bearing(offset: Offset) -> Text {
@@ -77,12 +95,17 @@ pub fn news(before: View, after: View) -> Text {
 
     if is_new and other.did is :step(_) { continue }
     if deed(other.did, "s") is some(words) { sentences.push("{other.name} {words}.") }
+    if feat(other) is some(sentence) { sentences.push(sentence) }
   }
 
   for known in before.others {
     if not after.others.any(other => other.name == known.name) {
       sentences.push("{known.name} is lost in the mist.")
     }
+  }
+
+  if after.partner() is some(name) and before.partner() != name {
+    sentences.push("{name} has the other side. Stay to finish, or step away.")
   }
 
   sentences.join(" ")
@@ -93,6 +116,17 @@ fn own_deed(seen: View) -> Text? {
   "You {try deed(seen.me.did, "")}."
 }
 
+fn feat(other: Sighting) -> Text? {
+  hold = try other.hold
+  if not hold.is_done { return none }
+  match (hold.task, hold.is_with_me) {
+    (:lift, true) => "You and {other.name} roll the boulder away, and find a pearl each!"
+    (:crown, true) => "You and {other.name} crown the cairn!"
+    (:lift, false) => "{other.name} finds a pearl."
+    (:crown, false) => "{other.name} helps to crown a cairn."
+  }
+}
+
 // `ending` goes on the verb, and is "s" for someone else's deed.
 fn deed(action: Action, ending: Str) -> Text? {
   match action {
@@ -101,5 +135,6 @@ fn deed(action: Action, ending: Str) -> Text? {
     :gather => "pick{ending} up a shell"
     :stack => "stack{ending} a shell"
     :gesture(gesture) => "{gesture.name}{ending}"
+    :take_hold(task) => "take{ending} hold of {burden(task)}"
   }
 }

@@ -49,3 +49,21 @@ test "a gesture carries only as far as sight" {
   expect told(edit beach, [:gesture(:bow), :gesture(:wave), :gesture(:dance)])
     == "You bow. Bob waves."
 }
+
+test "a player is told who joins a task, in time to back out" {
+  var beach = stage(["A#B"])
+  expect told(edit beach, [:take_hold(:lift), :rest]) == "You take hold of a boulder."
+  expect told(edit beach, [:rest, :take_hold(:lift)])
+    == "Bob takes hold of a boulder. Bob has the other side. Stay to finish, or step away."
+  for _ in 0..3 { expect told(edit beach, [:rest, :rest]) == "" }
+  expect told(edit beach, [:rest, :rest])
+    == "You and Bob roll the boulder away, and find a pearl each!"
+  expect told(edit beach, [:rest, :rest]) == ""
+}
+
+test "a player who joins a task is told whose it is" {
+  var beach = stage(["A^B"])
+  _ = told(edit beach, [:rest, :take_hold(:crown)])
+  expect told(edit beach, [:take_hold(:crown), :rest])
+    == "You take hold of a capstone. Bob has the other side. Stay to finish, or step away."
+}

@@ -1,5 +1,5 @@
 // What one figure can see. A player's screen is written from a View, and a copy chooses from one.
-import ./actions { Action }
+import ./actions { Action, Task }
 import ./beach { Beach, Figure }
 import ./ground { Thing }
 import ./sand { Offset, Stretches }
@@ -7,8 +7,11 @@ import ./sand { Offset, Stretches }
 pub const sight = 3
 const within_sight: List<Offset> = sand.offsets_within(sight)
 
+// Another figure's grip. Its site is left out, since that may be out of sight.
+pub data Hold { task: Task, is_with_me: Bool, is_done: Bool }
+
 // Another figure, as it looks from where I stand.
-pub data Sighting { name: Text, offset: Offset, did: Action }
+pub data Sighting { name: Text, offset: Offset, did: Action, hold: Hold? }
 
 pub data Landmark { thing: Thing, offset: Offset }
 
@@ -25,7 +28,13 @@ pub fn View.new(beach: Beach, figure: Size) -> View {
   for index, other in beach.figures {
     offset = me.at.offset_to(other.at)
     if index != figure and offset.paces() <= sight {
-      others.push(Sighting { name: other.name, offset, did: other.did })
+      hold = other.grip.map(grip => Hold {
+        task: grip.task,
+        is_with_me: me.grip?.site == grip.site,
+        is_done: grip.is_done,
+      })
+
+      others.push(Sighting { name: other.name, offset, did: other.did, hold })
     }
   }
 
@@ -35,4 +44,11 @@ pub fn View.new(beach: Beach, figure: Size) -> View {
   })
 
   View { stretches: beach.ground.stretches, me, others, landmarks }
+}
+
+// Returns the name of whoever is working on a task with me.
+pub fn View.partner(self) -> Text? {
+  @others.first_where(
+    other => other.hold is some(hold) and hold.is_with_me and not hold.is_done
+  )?.name
 }
