@@ -1,0 +1,50 @@
+import ./sand { Offset }
+
+const greeted = Situation { company: Offset { east: 1, south: 0 }, cue: :wave }
+const by_a_shell = Situation { shell: Offset { east: 1, south: 0 } }
+const anything: List<Action> = [:rest, :gather, :stack, :gesture(:bow)]
+
+fn recording(origin: Origin, moments: [(Situation, Action)]) -> Recording {
+  Recording {
+    origin,
+    fragments: moments.map(((situation, action)) => Fragment { situation, action }),
+  }
+}
+
+fn memory_of(moments: [(Situation, Action)]) -> Memory {
+  Memory { recordings: [recording(:visit(1, "Ann"), moments)] }
+}
+
+test "a similar moment is recalled before a different one" (seed: u64) {
+  var rng = random.new(seed)
+  memory = memory_of([(by_a_shell, :gather), (greeted, :gesture(:bow))])
+  nodded_at = Situation { company: Offset { east: 0, south: 2 }, cue: :nod }
+  near_a_shell = Situation { shell: Offset { east: 1, south: 1 }, shells: 1 }
+  expect memory.recall(nodded_at, none, anything, edit rng).beat == 1
+  expect memory.recall(near_a_shell, none, anything, edit rng).beat == 0
+}
+
+test "a moment is passed over if its action can't be done now" (seed: u64) {
+  var rng = random.new(seed)
+  memory = memory_of([(by_a_shell, :gather), (greeted, :rest)])
+  expect memory.recall(by_a_shell, none, [:rest], edit rng).beat == 1
+}
+
+test "a copy stays with a recording until something else happens" (seed: u64) {
+  var rng = random.new(seed)
+  memory = memory_of([(by_a_shell, :gather), (by_a_shell, :stack), (greeted, :gesture(:bow))])
+  previous = Trace { recording: 0, beat: 0 }
+  expect memory.recall(by_a_shell, previous, anything, edit rng).beat == 1
+  expect memory.recall(greeted, previous, anything, edit rng).beat == 2
+}
+
+test "real play is usually preferred to a seeded example" {
+  var rng = random.new(1), real = 0
+  origins: List<Origin> = [:seeded("the Builder"), :visit(1, "Ann")]
+  memory = Memory { recordings: origins.map(origin => recording(origin, [(greeted, :rest)])) }
+  for _ in 0..100 {
+    real += memory.recall(greeted, none, anything, edit rng).recording
+  }
+
+  expect real > 80
+}
