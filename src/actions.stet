@@ -8,6 +8,11 @@ pub type Task = lift | crown
 
 pub type Action = rest | step(Direction) | gather | stack | gesture(Gesture) | take_hold(Task)
 
+pub const all: List<Action> = [Action.rest, Action.gather, Action.stack]
+  + Direction.all.map(direction => Action.step(direction))
+  + Gesture.all.map(gesture => Action.gesture(gesture))
+  + Task.all.map(task => Action.take_hold(task))
+
 // Why an action can't be done.
 pub table Refusal | message: Str {
   edge            | "The sand ends there."

@@ -2,7 +2,7 @@
 import ./actions { Action, Task }
 import ./beach { Beach, Figure }
 import ./ground { Thing }
-import ./sand { Offset, Stretches }
+import ./sand { Direction, Offset, Stretches }
 
 pub const sight = 3
 const within_sight: List<Offset> = sand.offsets_within(sight)
@@ -51,4 +51,8 @@ pub fn View.partner(self) -> Text? {
   @others.first_where(
     other => other.hold is some(hold) and hold.is_with_me and not hold.is_done
   )?.name
+}
+
+pub fn View.can_step(self, direction: Direction) -> Bool {
+  @me.at.plus(direction.offset).is_on_sand(@stretches)
 }
