@@ -2,6 +2,8 @@
 // sees, so no connection can reach the secret.
 import shared_state
 import tasks
+import ./memory { Memory }
+import ./seeds
 import ./shore { Shared, VisitorId }
 import ./tide { Luck, Tide }
 
@@ -21,7 +23,8 @@ fn play_tide(
   previous_names: [Text],
   beat: Duration,
 ) -> List<Text>? {
-  var tide = Tide(party.size, previous_names, Luck { scenery: new_seed(), secrets: new_seed() })
+  luck = Luck { scenery: new_seed(), secrets: new_seed() }
+  var tide = Tide(party.size, previous_names, Memory { recordings: seeds.recordings }, luck)
   first_views = tide.views()
   shared_state.change(Shared, (state, tx) => state.flood(edit tx, number, party, first_views))
 

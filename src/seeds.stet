@@ -26,7 +26,9 @@ table Character | title: Str | greeting: Gesture | answer: Gesture | cheer: Gest
   tinker   | "the Tinker"   | :dance  | :wave  | :wave  | 1 | 0.4
 }
 
-pub fn recordings() -> List<Recording> {
+pub const recordings: List<Recording> = rehearse_all()
+
+fn rehearse_all() -> List<Recording> {
   var all = List<Recording>()
   for rehearsal in 0..rehearsals { all.append(rehearse(u64(rehearsal))) }
   all
@@ -138,7 +140,7 @@ fn wander(seen: View, edit rng: Rng) -> List<Action> {
 }
 
 test "the seeded examples show every action" {
-  fragments = recordings().flat_map(recording => recording.fragments)
+  fragments = recordings.flat_map(recording => recording.fragments)
   for action in actions.all {
     expect fragments.count(fragment => fragment.action == action) >= 10
   }

@@ -1,7 +1,9 @@
 // Helpers that set up a beach for a test.
 import ./beach { Beach, Figure }
 import ./ground { Ground, Thing }
+import ./memory { Memory }
 import ./sand { Spot }
+import ./seeds
 
 const cast: List<Text> = ["Ann", "Bob", "Cat"]
 
@@ -20,3 +22,5 @@ pub fn stage(rows: [Str]) -> Beach {
 
   Beach.arranged(Ground.calm(things), figures.sorted_by(figure => figure.name))
 }
+
+pub fn seeded() -> Memory { Memory { recordings: seeds.recordings } }

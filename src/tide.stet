@@ -2,6 +2,9 @@
 import random
 import ./actions { Action }
 import ./beach { Beach }
+import ./memory { Memory, Recording }
+import ./mimic { Mimic }
+import ./recorder { Recorder }
 import ./sand { Stretches }
 import ./view { View }
 
@@ -16,20 +19,36 @@ pub type Headcount = Int where 1 <= it <= max_people
 // tell them nothing about who is who.
 pub data Luck { scenery: u64, secrets: u64 }
 
+// A seat is a person's place in the party.
+type Mind = person(seat: Size, recorder: Recorder) | mimic(Mimic)
+
 pub unique type Tide {
   pub readonly beach: Beach,
   pub readonly beats_left: Size = beats_per_tide,
+  memory: Memory,
+  minds: List<Mind>,  // for each figure
   seats: List<Size>,  // each person's figure
 }
 
 // The crowd grows a stretch at a time, so its size doesn't tell anyone that they're alone.
 fn stretches_for(people: Headcount) -> Stretches { people.ceil_div(people_per_stretch) }
 
-pub fn Tide.new(people: Headcount, previous_names: [Text], luck: Luck) -> Tide {
+// The figures are named and placed first. Then people draw lots for them, and copies get the rest.
+pub fn Tide.new(
+  people: Headcount,
+  previous_names: [Text],
+  take memory: Memory,
+  luck: Luck,
+) -> Tide {
   beach = Beach(stretches_for(people), previous_names, luck.scenery)
   var rng = random.new(luck.secrets)
-  figures: List<Size> = List.filled_by(beach.figures.size, figure => figure)
-  Tide { beach, seats: rng.sample(figures, people) }
+  var minds = List.filled_by(beach.figures.size, _ => Mind.mimic(Mimic(random.new(rng.next()))))
+  var seats: List<Size> = List.filled_by(beach.figures.size, figure => figure)
+  rng.shuffle(edit seats)
+  seats.truncate(people)
+  for seat, figure in seats { minds[figure] = :person(seat, Recorder(View(beach, figure))) }
+
+  Tide { beach, memory, minds, seats }
 }
 
 // What each person sees.
@@ -40,8 +59,23 @@ pub fn Tide.views(self) -> List<View> { @seats.map(figure => View(@beach, figure
 pub fn Tide.advance(edit self, choices: [Action?]) {
   require choices.size == @seats.size and @beats_left > 0
 
-  var attempts = List.filled(@beach.figures.size, Action.rest)
-  for person, figure in @seats { attempts[figure] = choices[person] else :rest }
+  var attempts = List<Action>()
+  for figure in 0..@minds.size {
+    attempts.push(@minds[figure].choose(View(@beach, figure), choices, @memory))
+  }
+
   @beach.advance(attempts)
   @beats_left -= 1
+  for figure in @seats { @minds[figure].note(View(@beach, figure)) }
+}
+
+fn Mind.choose(edit self, seen: View, choices: [Action?], memory: Memory) -> Action {
+  match edit self {
+    :person(seat, _) => choices[seat] else :rest
+    :mimic(mimic) => mimic.choose(seen, memory)
+  }
+}
+
+fn Mind.note(edit self, seen: View) {
+  if edit self is :person(_, recorder) { recorder.note(seen) }
 }

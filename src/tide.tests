@@ -1,13 +1,51 @@
+import ./memory { Fragment }
+import ./situation { Situation }
+import ./staging { seeded }
+
 test "a new beach looks the same, whoever is on it" (scenery: u64, secrets: u64) {
-  alone = Tide(1, [], Luck { scenery, secrets: 0 })
-  expect Tide(each(1..=5), [], Luck { scenery, secrets }).beach.figures == alone.beach.figures
+  alone = Tide(1, [], seeded(), Luck { scenery, secrets: 0 })
+  expect Tide(each(1..=5), [], seeded(), Luck { scenery, secrets }).beach.figures
+    == alone.beach.figures
 }
 
 test "a person is as likely to get one figure as another" {
   var counts = [0; 8]
   for secrets in 0..800 {
-    counts[Tide(2, [], Luck { scenery: 1, secrets: u64(secrets) }).seats[0]] += 1
+    counts[Tide(2, [], seeded(), Luck { scenery: 1, secrets: u64(secrets) }).seats[0]] += 1
   }
 
   expect counts.all(count => 70 <= count <= 130)
+}
+
+test "there are always copies, whatever the headcount" {
+  people = each(1, 5, 6, 199, 200)
+  tide = Tide(people, [], seeded(), Luck { scenery: 1, secrets: 2 })
+  expect tide.minds.count(mind => mind is :person(_, _)) == people
+  expect 8 * tide.minds.count(mind => mind is :mimic(_)) >= 3 * tide.minds.size
+}
+
+test "a sea that has only seen dancing makes copies that only dance" {
+  dance = Fragment { situation: Situation {}, action: :gesture(:dance) }
+  memory = Memory { recordings: [Recording { origin: :visit(1, "Ann"), fragments: [dance] }] }
+  var tide = Tide(1, [], memory, Luck { scenery: 1, secrets: 2 })
+  while tide.beats_left > 0 {
+    tide.advance([none])
+    expect tide.beach.figures.count(figure => figure.did == dance.action) == 7
+  }
+}
+
+test "on a new beach, copies comb, build, gesture and work together" {
+  var counts = Map<Action, Int>(), feats = 0
+  for seed in 0..4 {
+    var tide = Tide(1, [], seeded(), Luck { scenery: u64(seed + 100), secrets: 7 })
+    while tide.beats_left > 0 {
+      tide.advance([none])
+      for figure in tide.beach.figures { counts.increment(figure.did) }
+    }
+
+    feats += tide.beach.feats.size
+  }
+
+  for action in actions.all { expect counts.has(action) }
+  expect (counts.get(:stack) else 0) >= 60 and feats >= 4
 }

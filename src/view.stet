@@ -56,3 +56,19 @@ pub fn View.partner(self) -> Text? {
 pub fn View.can_step(self, direction: Direction) -> Bool {
   @me.at.plus(direction.offset).is_on_sand(@stretches)
 }
+
+// This is only a guess. The beach decides, and someone else may get there first.
+pub fn View.seems_possible(self, action: Action) -> Bool {
+  has_free_hands = @me.grip?.is_done else true
+  match action {
+    :rest | :gesture(_) => true
+    :step(direction) => @can_step(direction)
+    :gather => has_free_hands and @me.shells < beach.max_shells and @can_reach(:shell)
+    :stack => has_free_hands and @me.shells > 0
+    :take_hold(task) => has_free_hands and @can_reach(ground.needed_for(task))
+  }
+}
+
+fn View.can_reach(self, thing: Thing) -> Bool {
+  @landmarks.any(landmark => landmark.thing == thing and landmark.offset.paces() <= ground.reach)
+}
