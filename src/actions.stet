@@ -13,6 +13,18 @@ pub const all: List<Action> = [Action.rest, Action.gather, Action.stack]
   + Gesture.all.map(gesture => Action.gesture(gesture))
   + Task.all.map(task => Action.take_hold(task))
 
+// What a player types to do this.
+pub fn Action.word(self) -> Text {
+  match self {
+    :rest => "wait"
+    :step(direction) => direction.name
+    :gather => "take"
+    :stack => "stack"
+    :gesture(gesture) => gesture.name
+    :take_hold(task) => task.name
+  }
+}
+
 // Why an action can't be done.
 pub table Refusal | message: Str {
   edge            | "The sand ends there."

@@ -1,9 +1,8 @@
 // What a player can type.
 import ./actions { Action, Gesture }
-import ./sand { Direction }
 import ./tide { beats_per_tide }
 
-pub type Command = act(List<Action>) | stop | look | help | quit
+pub type Command = act(List<Action>) | stop | look | trace(name: Text) | help | quit
 
 pub const help = """
   Everyone does one thing each beat. You can plan ahead, as in: e 3 n
@@ -18,6 +17,7 @@ pub const help = """
   These take no time, and nobody sees them:
     stop        forget your plan
     look        draw the map (an empty line does too)
+    trace NAME  after an ebb, list where a copy got each action
     help        this list
     quit        go home
   On the map: @ you  * shell  1 2 ^ a growing cairn  ! crowned  # boulder  ~ sea  " dunes
@@ -28,6 +28,7 @@ pub fn parse(line: Str) -> Command? {
   words = lowered.words().list()
   match words {
     [] | ["look"] | ["l"] => :look
+    ["trace", name] => :trace(name)
     ["stop"] => :stop
     ["help"] | ["?"] => :help
     ["quit"] => :quit
@@ -53,17 +54,13 @@ fn parse_plan(words: [Str]) -> List<Action>? {
 }
 
 fn parse_action(word: Str) -> Action? {
-  for direction in Direction.all {
-    if word == direction.name or word == direction.name.first_bytes(1) { return :step(direction) }
-  }
-
   match word {
-    "take" | "t" => :gather
-    "stack" => :stack
-    "lift" => :take_hold(:lift)
-    "crown" => :take_hold(:crown)
-    "wait" => :rest
-    else => :gesture(try Gesture.from_name(word))
+    "n" => :step(:north)
+    "s" => :step(:south)
+    "e" => :step(:east)
+    "w" => :step(:west)
+    "t" => :gather
+    else => actions.all.first_where(action => action.word() == word)
   }
 }
 

@@ -90,3 +90,21 @@ test "a tide that everyone has left ends early" {
     expect receive("bob") == "The next tide is due in 20 seconds.\n"
   })
 }
+
+test "only the ebb says who was who" {
+  with_server(() => {
+    _ = receive("bob")
+    (ann, bob) = (await_name("ann"), await_name("bob"))
+    expect send("ann", "trace {bob}\n").contains("Only the ebb can tell you that.")
+
+    close("bob")
+    _ = receive_until("ann", "The next tide")
+    for name in [ann, bob] {
+      expect send("ann", "trace {name}\n") == "{name} was a person, and borrowed nothing.\n"
+    }
+
+    initials = "abcdefghijklmnopqrstuvwxyz".char_list()
+    traces = send("ann", initials.map(initial => "trace {initial}\n").join(""))
+    expect traces.count("tried at each beat") == 6 and traces.count("(seed ") == 6 * 80
+  })
+}

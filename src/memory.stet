@@ -10,7 +10,7 @@ const whim = 6              // so that two copies in the same situation needn't 
 const impossible_penalty = 1_000
 
 // Whose play a recording is.
-pub type Origin = seeded(name: Text) | visit(tide: Int, name: Text)
+pub type Origin = seeded(rehearsal: Int, name: Text) | visit(tide: Int, name: Text)
 
 // One moment, and what the visitor did next.
 pub data Fragment { situation: Situation, action: Action }
@@ -40,7 +40,7 @@ pub fn Memory.recall(
     for beat, fragment in recording.fragments {
       candidate = Trace { recording: index, beat }
       var cost = now.difference(fragment.situation) + rng.below(whim)
-      if recording.origin is :seeded(_) { cost += seeded_penalty }
+      if recording.origin is :seeded(_, _) { cost += seeded_penalty }
       if follow_on == candidate { cost -= follow_on_bonus }
       if cost < lowest and not possible.has(fragment.action) { cost += impossible_penalty }
       if cost < lowest {

@@ -40,7 +40,7 @@ test "a copy stays with a recording until something else happens" (seed: u64) {
 
 test "real play is usually preferred to a seeded example" {
   var rng = random.new(1), real = 0
-  origins: List<Origin> = [:seeded("the Builder"), :visit(1, "Ann")]
+  origins: List<Origin> = [:seeded(1, "the Builder"), :visit(1, "Ann")]
   memory = Memory { recordings: origins.map(origin => recording(origin, [(greeted, :rest)])) }
   for _ in 0..100 {
     real += memory.recall(greeted, none, anything, edit rng).recording

@@ -39,8 +39,9 @@ fn play_tide(
     shared_state.change(Shared, (state, tx) => state.show(edit tx, party, views, beats_left))
   }
 
-  shared_state.change(Shared, (state, tx) => state.ebb(edit tx, party))
-  tide.beach.figures.map(figure => figure.name)
+  ebb = Frozen.of(tide.ebb(number))
+  shared_state.change(Shared, (state, tx) => state.ebb(edit tx, party, ebb))
+  ebb.figures.map(figure => figure.name)
 }
 
 fn new_seed() -> u64 { Random.bytes(8).load_le64(0) }

@@ -31,6 +31,15 @@ pub fn deal(stretches: Stretches, previous: [Text], edit rng: Rng) -> List<Text>
   dealt.sorted()
 }
 
+// Finds the one name that starts with what a player typed, which is in lower case.
+pub fn find(typed: Str, among: [Text]) -> Size? {
+  matches = among.map(name => name.lower_ascii().starts_with(typed))
+  if matches.count(is_match => is_match) == 1 { matches.find(true) } else { none }
+}
+
+expect find("br", ["Alada", "Brash"]) == 1
+expect find("al", ["Alada", "Alock"]) is none
+
 test "every name is new, even in the largest crowds" (seed: u64) {
   var rng = random.new(seed), previous = List<Text>()
   for stretches in [1, sand.max_stretches, sand.max_stretches, 1] {

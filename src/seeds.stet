@@ -30,14 +30,14 @@ pub const recordings: List<Recording> = rehearse_all()
 
 fn rehearse_all() -> List<Recording> {
   var all = List<Recording>()
-  for rehearsal in 0..rehearsals { all.append(rehearse(u64(rehearsal))) }
+  for rehearsal in 1..=rehearsals { all.append(rehearse(rehearsal)) }
   all
 }
 
 type Actor { character: Character, recorder: Recorder, plan: List<Action> = [], pause: Int }
 
-fn rehearse(seed: u64) -> List<Recording> {
-  var rng = random.new(seed)
+fn rehearse(rehearsal: Int) -> List<Recording> {
+  var rng = random.new(rehearsal)
   var beach = Beach(1, [], rng.next()), cast = List<Actor>()
   for figure, character in Character.all {
     cast.push(Actor {
@@ -57,7 +57,7 @@ fn rehearse(seed: u64) -> List<Recording> {
     for figure in 0..cast.size { cast[figure].recorder.note(View(beach, figure)) }
   }
 
-  cast.filter_map(actor => actor.recorder.finish(:seeded(actor.character.title)))
+  cast.filter_map(actor => actor.recorder.finish(:seeded(rehearsal, actor.character.title)))
 }
 
 // Like someone at a keyboard, an actor pauses, makes a short plan and then follows it.

@@ -2,6 +2,7 @@
 import shared_state { SharedState, Table, Tx }
 import tasks
 import ./actions { Action }
+import ./ebb { Ebb }
 import ./tide { beats_per_tide }
 import ./view { View }
 import ./visitor { Outbox, Visitor }
@@ -92,9 +93,9 @@ pub fn Shore.show(edit self, edit tx: Tx, party: [VisitorId], views: [View], bea
   }
 }
 
-pub fn Shore.ebb(edit self, edit tx: Tx, party: [VisitorId]) {
+pub fn Shore.ebb(edit self, edit tx: Tx, party: [VisitorId], revealed: Frozen<Ebb>) {
   @beats_to_flood = ebb_beats
-  @for_each(edit tx, party, (_, visitor) => visitor.ebb())
+  @for_each(edit tx, party, (_, visitor) => visitor.ebb(revealed))
   forecast = @forecast()
   @for_each(edit tx, @visitors.keys(), (_, visitor) => visitor.tell(forecast))
 }

@@ -2,7 +2,8 @@
 import random
 import ./actions { Action }
 import ./beach { Beach }
-import ./memory { Memory, Recording }
+import ./ebb { Borrowing, Ebb, Truth, Unmasked }
+import ./memory { Memory, Recording, Trace }
 import ./mimic { Mimic }
 import ./recorder { Recorder }
 import ./sand { Stretches }
@@ -78,4 +79,29 @@ fn Mind.choose(edit self, seen: View, choices: [Action?], memory: Memory) -> Act
 
 fn Mind.note(edit self, seen: View) {
   if edit self is :person(_, recorder) { recorder.note(seen) }
+}
+
+// This is the only way to learn who was who, and it uses the tide up.
+pub fn Tide.ebb(take self, number: Int) -> Ebb {
+  var figures = List<Unmasked>()
+  for index, figure in @beach.figures {
+    figures.push(Unmasked { name: figure.name, truth: @minds[index].truth(@memory) })
+  }
+
+  Ebb { tide: number, figures }
+}
+
+fn Mind.truth(self, memory: Memory) -> Truth {
+  match self {
+    :person(_, _) => :person
+    :mimic(mimic) => :mimic(mimic.trail.map(at => borrowing(memory, at)))
+  }
+}
+
+fn borrowing(memory: Memory, at: Trace) -> Borrowing {
+  Borrowing {
+    origin: memory.recordings[at.recording].origin,
+    beat: at.beat,
+    fragment: memory.fragment(at),
+  }
 }

@@ -1,3 +1,4 @@
+import ./beach { Figure }
 import ./memory { Fragment }
 import ./situation { Situation }
 import ./staging { seeded }
@@ -48,4 +49,29 @@ test "on a new beach, copies comb, build, gesture and work together" {
 
   for action in actions.all { expect counts.has(action) }
   expect (counts.get(:stack) else 0) >= 60 and feats >= 4
+}
+
+test "the ebb traces all that each copy was seen to do" {
+  memory = seeded()
+  var tide = Tide(2, [], memory, Luck { scenery: each(1, 2, 3), secrets: 4 })
+  people = tide.views().map(seen => seen.me.name)
+  var history = List<List<Figure>>()
+  while tide.beats_left > 0 {
+    tide.advance([:gesture(:wave), none])
+    history.push(tide.beach.figures)
+  }
+
+  for index, figure in tide.ebb(1).figures {
+    expect (figure.truth is :person) == people.has(figure.name)
+    :mimic(borrowings) = figure.truth else continue
+    expect borrowings.size == beats_per_tide
+    for beat, loan in borrowings {
+      sources = memory.recordings.filter(recording => recording.origin == loan.origin)
+      expect sources.size == 1
+      witnessed = history[beat][index]
+      was_refused = witnessed.refusal is not none
+      expect witnessed.did
+        == if was_refused { :rest } else { sources[0].fragments[loan.beat].action }
+    }
+  }
 }

@@ -1,11 +1,16 @@
 // One connected player: what they know, and what they have yet to be sent.
 import ./actions { Action }
 import ./commands
+import ./ebb { Ebb }
+import ./memory { Origin }
+import ./names
 import ./narration
 import ./tide { beats_per_tide }
 import ./view { View }
 
 const max_outbox_size = 128 << 10  // A client that falls further behind than this is disconnected.
+
+const max_visits = 200
 
 const welcome = """
   THE SEA MAKES COPIES
@@ -18,9 +23,14 @@ const still_waiting = "You are up on the dunes, waiting for the tide."
 pub data Outbox { text: Text = "", is_last: Bool = false }
 
 // A visitor's part in the tide that's in.
-type Outing { seen: View, plan: List<Action> = [], is_map_due: Bool = false }
+type Outing { seen: View, plan: List<Action> = [], is_map_due: Bool = false, met: List<Text> = [] }
 
-pub type Visitor { outbox: Outbox = Outbox {}, outing: Outing? = none }
+pub type Visitor {
+  outbox: Outbox = Outbox {},
+  outing: Outing? = none,
+  last_ebb: Frozen<Ebb>? = none,
+  visits: List<Origin> = [],  // so that they can be told when a copy has borrowed from them
+}
 
 pub fn Visitor.new() -> Visitor {
   var visitor = Visitor {}
@@ -49,6 +59,7 @@ pub fn Visitor.obey(edit self, line: Str) {
     :act(plan) => @on_the_beach(outing => outing.extend_plan(plan))
     :stop => @on_the_beach(outing => outing.stop())
     :look => @on_the_beach(outing => narration.picture(outing.seen))
+    :trace(name) => @tell(@history_of(name))
     :help => @tell(commands.help)
     :quit => {
       @tell("You walk home over the dunes.")
@@ -62,6 +73,13 @@ fn Visitor.on_the_beach(edit self, command: fn(edit Outing) -> Text?) {
   edit outing = @outing else return @tell(still_waiting)
   reply = command(edit outing) else return
   @tell(reply)
+}
+
+fn Visitor.history_of(self, typed: Str) -> Text {
+  revealed = @last_ebb else return "Only the ebb can tell you that."
+  index = names.find(typed, revealed.figures.map(figure => figure.name))
+    else return "That doesn't pick out a name from tide {revealed.tide}."
+  revealed.figures[index].history(@visits)
 }
 
 fn Outing.extend_plan(edit self, plan: [Action]) -> Text? {
@@ -79,7 +97,7 @@ fn Outing.stop(edit self) -> Text {
 
 pub fn Visitor.flood(edit self, number: Int, seen: View) {
   @tell("\nTIDE {number} comes in. Your name is {seen.me.name}.\n{narration.picture(seen)}")
-  @outing = Outing { seen }
+  @outing = Outing { seen, met: seen.others.map(other => other.name) }
 }
 
 pub fn Visitor.take_choice(edit self) -> Action {
@@ -93,6 +111,7 @@ pub fn Visitor.show(edit self, seen: View) {
   edit outing = @outing else panic("only those on the beach are shown it")
   news = narration.news(outing.seen, seen)
   outing.seen = seen
+  for other in seen.others { outing.met.push_unique(other.name) }
   if seen.me.refusal is not none {
     outing.plan.clear()
     outing.is_map_due = true
@@ -103,7 +122,11 @@ pub fn Visitor.show(edit self, seen: View) {
   if is_map_due { @tell(narration.picture(seen)) }
 }
 
-pub fn Visitor.ebb(edit self) {
-  @outing = none
-  @tell("\nTHE EBB")
+pub fn Visitor.ebb(edit self, revealed: Frozen<Ebb>) {
+  outing = @outing.take() else panic("only those on the beach see its ebb")
+  name = outing.seen.me.name
+  @tell("\n{revealed.value.who_was_who(name, outing.met, @visits)}")
+  @last_ebb = revealed
+  @visits.push(:visit(revealed.tide, name))
+  @visits = @visits.last_items(max_visits)
 }

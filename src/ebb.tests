@@ -1,0 +1,44 @@
+const widow = Origin.seeded(2, "the Widow")
+const eve = Origin.visit(4, "Eve")
+
+fn loan(origin: Origin, beat: Size, action: Action, cue: Gesture? = none) -> Borrowing {
+  Borrowing { origin, beat, fragment: Fragment { situation: Situation { cue }, action } }
+}
+
+const cat = Unmasked {
+  name: "Cat",
+  truth: :mimic([
+    loan(eve, 0, :step(:east)),
+    loan(widow, 10, :step(:east)),
+    loan(widow, 11, :step(:north)),
+    loan(widow, 12, :gesture(:bow)),
+    loan(eve, 30, :gesture(:bow), cue: :wave),
+  ]),
+}
+
+test "the ebb names everyone, and credits the mannerisms of the copies that were met" {
+  figures: List<Unmasked> = [
+    Unmasked { name: "Ann", truth: :person },
+    Unmasked { name: "Bob", truth: :person },
+    cat,
+    Unmasked { ..cat, name: "Dan" },
+    Unmasked { name: "Fay", truth: :person },
+  ]
+  expect Ebb { tide: 5, figures }.who_was_who("Ann", ["Bob", "Cat"], [eve]).lines() == [
+    "THE EBB of tide 5",
+    "Bob was a person.",
+    "Cat was a copy.",
+    "  its walk: mostly from the Widow (seed 2)",
+    "  its bow: from the Widow (seed 2), YOU (as Eve, tide 4)",
+    "People you never met: Fay.",
+    "Copies you never met: Dan.",
+    "Type trace NAME to see where a copy got each thing that it did.",
+  ]
+}
+
+test "a trace has a line for every beat" {
+  lines = cat.history([]).lines()
+  expect lines.size == 6
+  expect lines[2] == "   2 east    the Widow (seed 2) at beat 11, all alone"
+  expect lines[5] == "   5 bow     Eve (tide 4) at beat 31, after someone's wave"
+}
