@@ -89,6 +89,17 @@ fn Beach.partner_of(self, index: Size, site: Spot) -> Size? {
   none
 }
 
+// Names a figure's partner in each task that it has finished.
+pub fn Beach.past_partners(self, index: Size) -> List<Text> {
+  var partners = List<Text>()
+  for feat in @feats {
+    if feat.first == index { partners.push(@figures[feat.second].name) }
+    if feat.second == index { partners.push(@figures[feat.first].name) }
+  }
+
+  partners
+}
+
 fn Figure.attempt(edit self, action: Action, edit ground: Ground, held: [Spot]) {
   if @grip is some(grip) and grip.is_done { @grip = none }
   @did = action

@@ -89,6 +89,8 @@ test "stepping away calls a task off, and the next partner starts afresh" {
 
   beach.pause(1)
   expect beach.feats == [Feat { task: :lift, first: 0, second: 2 }]
+  expect beach.past_partners(0) == ["Cat"] and beach.past_partners(2) == ["Ann"]
+  expect beach.past_partners(1) == []
 }
 
 test "two figures at different boulders lift neither" {

@@ -1,8 +1,17 @@
 // What a player can type.
 import ./actions { Action, Gesture }
+import ./score { Guess }
 import ./tide { beats_per_tide }
 
-pub type Command = act(List<Action>) | stop | look | trace(name: Text) | help | quit
+pub type Command =
+  | act(List<Action>)
+  | stop
+  | look
+  | guess(Guess, name: Text)
+  | who
+  | trace(name: Text)
+  | help
+  | quit
 
 pub const help = """
   Everyone does one thing each beat. You can plan ahead, as in: e 3 n
@@ -17,6 +26,9 @@ pub const help = """
   These take no time, and nobody sees them:
     stop        forget your plan
     look        draw the map (an empty line does too)
+    trust NAME  guess that someone is a person (the start of a name will do)
+    doubt NAME  guess that someone is a copy
+    who         list those you've met, and your guesses
     trace NAME  after an ebb, list where a copy got each action
     help        this list
     quit        go home
@@ -29,6 +41,9 @@ pub fn parse(line: Str) -> Command? {
   match words {
     [] | ["look"] | ["l"] => :look
     ["trace", name] => :trace(name)
+    ["trust", name] => :guess(:trust, name)
+    ["doubt", name] => :guess(:doubt, name)
+    ["who"] => :who
     ["stop"] => :stop
     ["help"] | ["?"] => :help
     ["quit"] => :quit

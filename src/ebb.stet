@@ -8,9 +8,18 @@ pub data Borrowing { origin: Origin, beat: Size, fragment: Fragment }
 
 pub type Truth = person | mimic(borrowings: List<Borrowing>)
 
-pub data Unmasked { name: Text, truth: Truth }
+pub data Unmasked {
+  name: Text,
+  truth: Truth,
+  stacked: Int = 0,
+  partners: List<Text> = [],  // one for each task that it finished
+}
 
 pub data Ebb { tide: Int, figures: List<Unmasked> }
+
+pub fn Ebb.was_person(self, name: Str) -> Bool {
+  @figures.any(figure => figure.name == name and figure.truth is :person)
+}
 
 // Goes into detail about the figures that the reader met. `own` lists the reader's earlier visits.
 pub fn Ebb.who_was_who(self, reader: Str, met: [Text], own: [Origin]) -> Text {

@@ -85,7 +85,12 @@ fn Mind.note(edit self, seen: View) {
 pub fn Tide.ebb(take self, number: Int) -> Ebb {
   var figures = List<Unmasked>()
   for index, figure in @beach.figures {
-    figures.push(Unmasked { name: figure.name, truth: @minds[index].truth(@memory) })
+    figures.push(Unmasked {
+      name: figure.name,
+      truth: @minds[index].truth(@memory),
+      stacked: figure.stacked,
+      partners: @beach.past_partners(index),
+    })
   }
 
   Ebb { tide: number, figures }

@@ -5,6 +5,7 @@ import ./ebb { Ebb }
 import ./memory { Origin }
 import ./names
 import ./narration
+import ./score { Guess, Score }
 import ./tide { beats_per_tide }
 import ./view { View }
 
@@ -14,6 +15,10 @@ const max_visits = 200
 
 const welcome = """
   THE SEA MAKES COPIES
+  Some of the figures on this beach are people. The rest are copies, which the
+  sea has pieced together from what earlier visitors did. Nobody can speak.
+  Gather shells, build cairns, and find a real partner for what takes two.
+  The ebb will show who was who. Whatever you do here, the sea remembers.
   Type help for the commands.
   """
 
@@ -23,11 +28,18 @@ const still_waiting = "You are up on the dunes, waiting for the tide."
 pub data Outbox { text: Text = "", is_last: Bool = false }
 
 // A visitor's part in the tide that's in.
-type Outing { seen: View, plan: List<Action> = [], is_map_due: Bool = false, met: List<Text> = [] }
+type Outing {
+  seen: View,
+  plan: List<Action> = [],
+  is_map_due: Bool = false,
+  met: List<Text> = [],
+  guesses: Map<Text, Guess> = Map(),
+}
 
 pub type Visitor {
   outbox: Outbox = Outbox {},
   outing: Outing? = none,
+  points: Int = 0,
   last_ebb: Frozen<Ebb>? = none,
   visits: List<Origin> = [],  // so that they can be told when a copy has borrowed from them
 }
@@ -59,6 +71,8 @@ pub fn Visitor.obey(edit self, line: Str) {
     :act(plan) => @on_the_beach(outing => outing.extend_plan(plan))
     :stop => @on_the_beach(outing => outing.stop())
     :look => @on_the_beach(outing => narration.picture(outing.seen))
+    :guess(guess, name) => @on_the_beach(outing => outing.guess(guess, name))
+    :who => @on_the_beach(outing => outing.acquaintances())
     :trace(name) => @tell(@history_of(name))
     :help => @tell(commands.help)
     :quit => {
@@ -91,6 +105,24 @@ fn Outing.extend_plan(edit self, plan: [Action]) -> Text? {
 fn Outing.stop(edit self) -> Text {
   @plan.clear()
   "You forget your plan."
+}
+
+// Only those who've been met can be named, so a guess can't be used to probe for names.
+fn Outing.guess(edit self, guess: Guess, typed: Str) -> Text {
+  index = names.find(typed, @met) else return "That doesn't pick out anyone you've met. Type who."
+  @guesses[@met[index]] = guess
+  "You take {@met[index]} for {guess.noun}."
+}
+
+fn Outing.acquaintances(self) -> Text {
+  if @met.is_empty() { return "You've met nobody yet." }
+  entries = @met.map(name => if @guesses.get(name) is some(guess) {
+    "{name} ({guess.noun}?)"
+  } else {
+    name
+  })
+
+  "You've met {entries.join(", ")}."
 }
 
 // ## The tide
@@ -126,7 +158,15 @@ pub fn Visitor.ebb(edit self, revealed: Frozen<Ebb>) {
   outing = @outing.take() else panic("only those on the beach see its ebb")
   name = outing.seen.me.name
   @tell("\n{revealed.value.who_was_who(name, outing.met, @visits)}")
+
+  me = revealed.figures.first_where(figure => figure.name == name)
+    else panic("the ebb has everyone")
+  earned = Score(revealed.value, me, outing.guesses)
+  @points += earned.points()
+  @tell("\nYour score is {earned.points()}, which makes {@points} since you arrived.")
+  for line in earned.lines() { @tell(line) }
+
   @last_ebb = revealed
   @visits.push(:visit(revealed.tide, name))
-  @visits = @visits.last_items(max_visits)
+  if @visits.size > max_visits { _ = @visits.remove(0) }
 }

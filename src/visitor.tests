@@ -42,3 +42,13 @@ test "no line upsets a visitor" (lines: List<Text>) {
   var visitor = each(Visitor(), on_beach(["AB"]))
   for line in lines { visitor.obey(line) }
 }
+
+test "a guess is about someone who was met, and can be changed" {
+  var visitor = on_beach(["AB....C"])
+  expect visitor.reply("who") == "You've met Bob."
+  expect visitor.reply("trust B") == "You take Bob for a person."
+  expect visitor.reply("doubt bob") == "You take Bob for a copy."
+  expect visitor.reply("who") == "You've met Bob (a copy?)."
+  expect visitor.reply("trust cat") == visitor.reply("trust nobody")
+  expect visitor.reply("trust ann") == visitor.reply("trust nobody")
+}

@@ -1,0 +1,71 @@
+// Scores one player's tide. That waits for the ebb, since a score would unmask a partner.
+import ./ebb { Ebb, Unmasked }
+
+const per_shell = 1
+const per_task_with_person = 10
+const per_task_with_copy = -5
+const per_right_guess = 3
+const per_wrong_guess = -5
+
+pub table Guess | noun: Str {
+  trust         | "a person"
+  doubt         | "a copy"
+}
+
+// A partner is listed once for each task.
+pub data Score {
+  stacked: Int,
+  real_partners: List<Text>,
+  false_partners: List<Text>,
+  guessed_right: List<Text>,
+  guessed_wrong: List<Text>,
+}
+
+pub fn Score.new(revealed: Ebb, player: Unmasked, guesses: Map<Text, Guess>) -> Score {
+  guessed = guesses.keys()
+  Score {
+    stacked: player.stacked,
+    real_partners: player.partners.filter(name => revealed.was_person(name)),
+    false_partners: player.partners.filter(name => not revealed.was_person(name)),
+    guessed_right: guessed.filter(name => guesses.get(name) == right_guess(revealed, name)),
+    guessed_wrong: guessed.filter(name => guesses.get(name) != right_guess(revealed, name)),
+  }
+}
+
+fn right_guess(revealed: Ebb, name: Str) -> Guess {
+  if revealed.was_person(name) { :trust } else { :doubt }
+}
+
+pub fn Score.points(self) -> Int {
+  @stacked * per_shell
+    + @real_partners.size * per_task_with_person
+    + @false_partners.size * per_task_with_copy
+    + @guessed_right.size * per_right_guess
+    + @guessed_wrong.size * per_wrong_guess
+}
+
+// Explains the points, leaving out whatever didn't happen.
+pub fn Score.lines(self) -> List<Text> {
+  shells: Text? = if @stacked == 0 {
+    none
+  } else {
+    line(@stacked * per_shell, "You stacked {@stacked.with_noun("shell", "shells")}")
+  }
+
+  [
+    shells,
+    line_about(@real_partners, per_task_with_person, "The sea spares what you did with"),
+    line_about(@false_partners, per_task_with_copy, "The sea takes back what you did with"),
+    line_about(@guessed_right, per_right_guess, "You were right about"),
+    line_about(@guessed_wrong, per_wrong_guess, "You were wrong about"),
+  ].filter_map(text => text)
+}
+
+fn line_about(names: [Text], points_each: Int, words: Str) -> Text? {
+  if names.is_empty() { none } else { line(names.size * points_each, "{words} {names.join(", ")}") }
+}
+
+fn line(points: Int, words: Str) -> Text {
+  signed = if points > 0 { "+{points}" } else { "{points}" }
+  "{signed.pad_start(5)}  {words}."
+}
