@@ -1,5 +1,8 @@
 // These tests run the real main on a simulated network and clock.
-import server/scenarios { checkpoint, close, send_sigterm, wait, write_bytes, write_bytes_until }
+import server/scenarios {
+  checkpoint, close, power_loss, send_sigterm, set_disk_fault, start, wait, write_bytes,
+  write_bytes_until,
+}
 
 with scenarios
 
@@ -26,6 +29,19 @@ fn await_name(connection: Str) -> Text {
   text = receive_until(connection, "Your name is ")
   (_, rest) = text.cut_text("Your name is ")
   (rest else panic("it has arrived")).cut('.').0
+}
+
+fn trace_everyone(connection: Str) -> Text {
+  initials = "abcdefghijklmnopqrstuvwxyz".char_list()
+  send(connection, initials.map(initial => "trace {initial}\n").join(""))
+}
+
+// Plays the next tide with one plan, and returns the name that it was played under.
+fn play(connection: Str, plan: Str) -> Text {
+  name = await_name(connection)
+  _ = send(connection, "{plan}\n")
+  _ = receive_until(connection, "The next tide")
+  name
 }
 
 test "a visitor is welcomed, forgiven a typing mistake, and can leave" {
@@ -103,8 +119,45 @@ test "only the ebb says who was who" {
       expect send("ann", "trace {name}\n") == "{name} was a person, and borrowed nothing.\n"
     }
 
-    initials = "abcdefghijklmnopqrstuvwxyz".char_list()
-    traces = send("ann", initials.map(initial => "trace {initial}\n").join(""))
+    traces = trace_everyone("ann")
     expect traces.count("tried at each beat") == 6 and traces.count("(seed ") == 6 * 80
+  })
+}
+
+const stroll = "wait 2 e 3 wait 2 wave wait s 2 wait 2 w 3 wait bow wait 2 n 2 ".repeat(3)
+
+// Copies choose by likeness and by whim, so one tide may pass without a given visit being used.
+fn is_borrowed_soon(connection: Str, credit: Str) -> Bool {
+  for _ in 0..5 {
+    _ = play(connection, "wait")
+    if trace_everyone(connection).contains(credit) { return true }
+  }
+
+  false
+}
+
+test "copies borrow from a real visit, which outlasts a power failure" {
+  set_time_limit(120s)
+  with_server(() => {
+    name = play("ann", stroll)
+    expect is_borrowed_soon("ann", "YOU (as {name}, tide 1)")
+
+    power_loss()
+    start([])
+    expect is_borrowed_soon("bob", "{name} (tide 1)")
+  })
+}
+
+test "the game goes on when the disk is full" {
+  with_server(() => {
+    set_disk_fault(:full)
+    _ = play("ann", stroll)
+    set_disk_fault(:ok)
+    _ = play("ann", stroll)
+    expect not trace_everyone("ann").contains("tide 1)")
+
+    power_loss()
+    start([])
+    expect receive_until("bob", "Your name").contains("TIDE 3 comes in")
   })
 }

@@ -2,13 +2,12 @@
 // sees, so no connection can reach the secret.
 import shared_state
 import tasks
-import ./memory { Memory }
-import ./seeds
+import ./archive { database }
 import ./shore { Shared, VisitorId }
 import ./tide { Luck, Tide }
 
 pub fn run(beat: Duration) {
-  var number = 0, names = List<Text>()
+  var number = database.state().last_tide, names = List<Text>()
   while tasks.sleep(beat) is :woke {
     party = shared_state.change(Shared, (state, _) => state.count_down()) else continue
     number += 1
@@ -24,7 +23,7 @@ fn play_tide(
   beat: Duration,
 ) -> List<Text>? {
   luck = Luck { scenery: new_seed(), secrets: new_seed() }
-  var tide = Tide(party.size, previous_names, Memory { recordings: seeds.recordings }, luck)
+  var tide = Tide(party.size, previous_names, database.state().memory(), luck)
   first_views = tide.views()
   shared_state.change(Shared, (state, tx) => state.flood(edit tx, number, party, first_views))
 
@@ -39,7 +38,9 @@ fn play_tide(
     shared_state.change(Shared, (state, tx) => state.show(edit tx, party, views, beats_left))
   }
 
-  ebb = Frozen.of(tide.ebb(number))
+  (revealed, recordings) = tide.ebb(number)
+  archive.save(number, recordings)
+  ebb = Frozen.of(revealed)
   shared_state.change(Shared, (state, tx) => state.ebb(edit tx, party, ebb))
   ebb.figures.map(figure => figure.name)
 }

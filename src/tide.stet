@@ -81,9 +81,10 @@ fn Mind.note(edit self, seen: View) {
   if edit self is :person(_, recorder) { recorder.note(seen) }
 }
 
-// This is the only way to learn who was who, and it uses the tide up.
-pub fn Tide.ebb(take self, number: Int) -> Ebb {
-  var figures = List<Unmasked>()
+// This is the only way to learn who was who, and it uses the tide up. It also returns the people's
+// recordings. Copies aren't recorded.
+pub fn Tide.ebb(take self, number: Int) -> (Ebb, List<Recording>) {
+  var figures = List<Unmasked>(), recordings = List<Recording>()
   for index, figure in @beach.figures {
     figures.push(Unmasked {
       name: figure.name,
@@ -91,9 +92,14 @@ pub fn Tide.ebb(take self, number: Int) -> Ebb {
       stacked: figure.stacked,
       partners: @beach.past_partners(index),
     })
+
+    if @minds[index] is :person(_, recorder)
+        and recorder.finish(:visit(number, figure.name)) is some(recording) {
+      recordings.push(recording)
+    }
   }
 
-  Ebb { tide: number, figures }
+  (Ebb { tide: number, figures }, recordings)
 }
 
 fn Mind.truth(self, memory: Memory) -> Truth {

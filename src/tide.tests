@@ -61,7 +61,7 @@ test "the ebb traces all that each copy was seen to do" {
     history.push(tide.beach.figures)
   }
 
-  for index, figure in tide.ebb(1).figures {
+  for index, figure in tide.ebb(1).0.figures {
     expect (figure.truth is :person) == people.has(figure.name)
     :mimic(borrowings) = figure.truth else continue
     expect borrowings.size == beats_per_tide

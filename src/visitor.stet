@@ -1,5 +1,6 @@
 // One connected player: what they know, and what they have yet to be sent.
 import ./actions { Action }
+import ./archive
 import ./commands
 import ./ebb { Ebb }
 import ./memory { Origin }
@@ -10,8 +11,6 @@ import ./tide { beats_per_tide }
 import ./view { View }
 
 const max_outbox_size = 128 << 10  // A client that falls further behind than this is disconnected.
-
-const max_visits = 200
 
 const welcome = """
   THE SEA MAKES COPIES
@@ -168,5 +167,5 @@ pub fn Visitor.ebb(edit self, revealed: Frozen<Ebb>) {
 
   @last_ebb = revealed
   @visits.push(:visit(revealed.tide, name))
-  if @visits.size > max_visits { _ = @visits.remove(0) }
+  if @visits.size > archive.max_recordings { _ = @visits.remove(0) }
 }

@@ -1,0 +1,57 @@
+// What the sea remembers from one tide to the next, and across restarts.
+import server/rules
+import server/saved_state
+import server/store
+import ./memory { Fragment, Memory, Recording }
+import ./seeds
+
+// Every copy searches all of these on every beat, so the oldest are forgotten.
+pub const max_recordings = 200
+
+pub type Archive {
+  pub readonly last_tide: Int = 0,
+  recordings: store.Table<(Int, Int), Recording> = store.Table(),  // by tide, oldest first
+}
+
+pub Archive is store.Tables
+
+pub Archive is saved_state.Stored {
+  fn rules(before: Archive, after: Archive, edit tx: saved_state.Tx) {
+    // Otherwise a trace could mean either of two recordings.
+    tx.guard_rule("tides are saved in order", after.last_tide >= before.last_tide)
+  }
+}
+
+pub const database = saved_state.Database<Archive>.new()
+
+// The seeded examples are never forgotten, so a copy always has something to go on.
+pub fn Archive.memory(self) -> Memory {
+  Memory { recordings: seeds.recordings + @recordings.all().values() }
+}
+
+fn Archive.add(edit self, tide: Int, recordings: [Recording]) {
+  @last_tide = tide
+  for index, recording in recordings { @recordings.insert((tide, index), recording) }
+
+  excess = max(@recordings.size() - max_recordings, 0)
+  for key in @recordings.all().limit(excess).keys() { @recordings.remove(key) }
+}
+
+// The game goes on if this fails, with the recordings that it already had.
+pub fn save(tide: Int, recordings: [Recording]) {
+  database.change(rules.no_caller(), (archive, _) => archive.add(tide, recordings)) catch e {
+    Log.line("tide {tide} may not have been saved: {e}")
+  }
+}
+
+test "the oldest visits are forgotten, and the seeded examples aren't" {
+  var archive = Archive {}
+  for tide in 1..=205 {
+    fragments: List<Fragment> = [seeds.recordings[0].fragments[0]]
+    archive.add(tide, [Recording { origin: :visit(tide, "Ann"), fragments }])
+  }
+
+  origins = archive.memory().recordings.map(recording => recording.origin)
+  expect origins.size == seeds.recordings.size + 200
+  expect origins.has(:visit(6, "Ann")) and not origins.has(:visit(5, "Ann"))
+}
