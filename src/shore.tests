@@ -1,0 +1,57 @@
+import random
+import ./staging { seeded }
+import ./tide { Luck, Tide }
+
+// What the first of the party was sent before the ebb, and what each figure tried on each beat.
+type Game { transcript: Text, attempts: Map<Text, List<Action>> }
+
+// The first of the party types a line each beat. The rest play from `script`, by their names.
+fn play(
+  people: tide.Headcount,
+  luck: Luck,
+  lines: [Text],
+  script: Map<Text, List<Action>>,
+) -> Game {
+  var shore = Shore { beat: 1s }, tx = Tx.for_test()
+  party = List.filled_by(people, _ => shore.arrive())
+  var current = Tide(people, [], seeded(), luck)
+  shore.flood(edit tx, 1, party, current.views())
+
+  for beat, line in lines {
+    // They type a beat at a time, since one refused action would end a longer plan.
+    for seat, seen in current.views() {
+      if script.get(seen.me.name) is some(part) { shore.obey(party[seat], part[beat].word()) }
+    }
+
+    for probe in [line, "look", "who"] { shore.obey(party[0], probe) }
+    for figure in current.beach.figures {
+      for probe in ["trust", "doubt", "trace"] { shore.obey(party[0], "{probe} {figure.name}") }
+    }
+
+    current.advance(shore.take_choices(party))
+    shore.show(edit tx, party, current.views(), current.beats_left)
+  }
+
+  var attempts = Map<Text, List<Action>>()
+  for figure in current.ebb(1).0.figures {
+    if figure.truth is :mimic(borrowings) {
+      attempts[figure.name] = borrowings.map(loan => loan.fragment.action)
+    }
+  }
+
+  outbox = shore.take_outbox(party[0])
+  expect not outbox.is_last
+  Game { transcript: outbox.text, attempts }
+}
+
+test "a player is sent the same bytes whether it's copies or people who do the same things" {
+  seed = each(0..10)
+  var rng = random.new(seed)
+  lines = List.filled_by(60, _ => actions.all[rng.below(actions.all.size)].word())
+  luck = Luck { scenery: rng.next(), secrets: rng.next() }
+
+  with_seven_copies = play(1, luck, lines, Map())
+  with_three_copies = play(5, luck, lines, with_seven_copies.attempts)
+  expect with_seven_copies.attempts.size == 7 and with_three_copies.attempts.size == 3
+  expect with_seven_copies.transcript == with_three_copies.transcript
+}
