@@ -7,7 +7,7 @@ pub const reach = 1
 const within_reach: List<Offset> = sand.offsets_within(reach)
 
 // These are for each stretch.
-const shells_at_flood = 14
+const shells_at_flood = 20
 const beats_per_new_shell = 2
 const boulders_at_flood = 4
 const beats_per_new_boulder = 12

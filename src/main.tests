@@ -124,7 +124,8 @@ test "only the ebb says who was who" {
   })
 }
 
-const stroll = "wait 2 e 3 wait 2 wave wait s 2 wait 2 w 3 wait bow wait 2 n 2 ".repeat(3)
+// None of this can be refused, wherever the tide puts the player.
+const greetings = "wait 2 wave wait 3 bow wait 4 nod ".repeat(5)
 
 // Copies choose by likeness and by whim, so one tide may pass without a given visit being used.
 fn is_borrowed_soon(connection: Str, credit: Str) -> Bool {
@@ -139,7 +140,7 @@ fn is_borrowed_soon(connection: Str, credit: Str) -> Bool {
 test "copies borrow from a real visit, which outlasts a power failure" {
   set_time_limit(120s)
   with_server(() => {
-    name = play("ann", stroll)
+    name = play("ann", greetings)
     expect is_borrowed_soon("ann", "YOU (as {name}, tide 1)")
 
     power_loss()
@@ -151,9 +152,9 @@ test "copies borrow from a real visit, which outlasts a power failure" {
 test "the game goes on when the disk is full" {
   with_server(() => {
     set_disk_fault(:full)
-    _ = play("ann", stroll)
+    _ = play("ann", greetings)
     set_disk_fault(:ok)
-    _ = play("ann", stroll)
+    _ = play("ann", greetings)
     expect not trace_everyone("ann").contains("tide 1)")
 
     power_loss()

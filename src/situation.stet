@@ -76,13 +76,9 @@ fn hands_in(seen: View) -> Hands {
 // Returns 0 for the same situation, and more the less alike they are. What others would notice
 // counts for most, such as a gesture that's ignored or a task that's dropped.
 pub fn Situation.difference(self, other: Situation) -> Int {
-  surroundings = 2 * apart(@shell, other.shell)
-    + apart(@unfinished_cairn, other.unfinished_cairn)
-    + apart(@cairn, other.cairn)
-    + apart(@boulder, other.boulder)
   society = apart(@company, other.company)
     + unless((@company is none) == (other.company is none), 8)
-    + unless(@offer == other.offer, 8)
+    + unless(@offer == other.offer, 16)
     + unless((@cue is none) == (other.cue is none), 10)
     + unless(@cue == other.cue, 5)
     + 2 * (@cue_age - other.cue_age).abs()
@@ -92,7 +88,21 @@ pub fn Situation.difference(self, other: Situation) -> Int {
     + unless(@latest == other.latest, 4)
     + 2 * (@latest_age - other.latest_age).abs()
 
-  surroundings + society + own_state
+  @difference_in_surroundings(other) + society + own_state
+}
+
+// What matters depends on what's going on. Otherwise the way that the shells happen to lie would
+// decide whether a copy walks to a partner, or stays with one.
+fn Situation.difference_in_surroundings(self, other: Situation) -> Int {
+  if @hands is not :free { return 0 }
+  shell = apart(@shell, other.shell)
+  cairn = apart(@cairn, other.cairn)
+  boulder = apart(@boulder, other.boulder)
+  match @offer {
+    some(:lift) => 3 * boulder + shell / 2
+    some(:crown) => 3 * cairn + shell / 2
+    none => 2 * shell + apart(@unfinished_cairn, other.unfinished_cairn) + cairn + boulder
+  }
 }
 
 fn unless(is_same: Bool, cost: Int) -> Int {

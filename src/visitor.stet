@@ -30,7 +30,7 @@ pub data Outbox { text: Text = "", is_last: Bool = false }
 type Outing {
   seen: View,
   plan: List<Action> = [],
-  is_map_due: Bool = false,
+  has_plan_ended: Bool = false,  // on this beat
   met: List<Text> = [],
   guesses: Map<Text, Guess> = Map(),
 }
@@ -133,7 +133,7 @@ pub fn Visitor.flood(edit self, number: Int, seen: View) {
 
 pub fn Visitor.take_choice(edit self) -> Action {
   edit outing = @outing else panic("only those on the beach are asked")
-  outing.is_map_due = outing.plan.size == 1
+  outing.has_plan_ended = outing.plan.size == 1
   if outing.plan.is_empty() { :rest } else { outing.plan.remove(0) }
 }
 
@@ -143,13 +143,14 @@ pub fn Visitor.show(edit self, seen: View) {
   news = narration.news(outing.seen, seen)
   outing.seen = seen
   for other in seen.others { outing.met.push_unique(other.name) }
-  if seen.me.refusal is not none {
-    outing.plan.clear()
-    outing.is_map_due = true
-  }
 
-  is_map_due = outing.is_map_due
+  was_refused = seen.me.refusal is not none
+  is_plan_spoiled = was_refused and not outing.plan.is_empty()
+  is_map_due = was_refused or outing.has_plan_ended
+  if was_refused { outing.plan.clear() }
+
   if not news.is_empty() { @tell(news) }
+  if is_plan_spoiled { @tell("You give up the rest of your plan.") }
   if is_map_due { @tell(narration.picture(seen)) }
 }
 

@@ -35,6 +35,8 @@ test "an action that's refused ends the plan" {
   visitor.obey("n e")
   beach.advance([visitor.take_choice()])
   visitor.show(View(beach, 0))
+  expect visitor.take_outbox().text
+    .starts_with("The sand ends there.\nYou give up the rest of your plan.\n")
   expect visitor.take_choice() == :rest
 }
 
