@@ -11,7 +11,13 @@ pub fn run(beat: Duration) {
   while tasks.sleep(beat) is :woke {
     party = shared_state.change(Shared, (state, _) => state.count_down()) else continue
     number += 1
-    names = play_tide(number, party, names, beat) else return
+    used_names = tasks.isolated(() => play_tide(number, party, names, beat)) catch why {
+      Log.line("tide {number} was stopped: {why}")
+      shared_state.change(Shared, (state, tx) => state.call_off(edit tx, party))
+      continue
+    }
+
+    names = used_names else return
   }
 }
 

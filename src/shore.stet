@@ -94,8 +94,18 @@ pub fn Shore.show(edit self, edit tx: Tx, party: [VisitorId], views: [View], bea
 }
 
 pub fn Shore.ebb(edit self, edit tx: Tx, party: [VisitorId], revealed: Frozen<Ebb>) {
-  @beats_to_flood = ebb_beats
   @for_each(edit tx, party, (_, visitor) => visitor.ebb(revealed))
+  @begin_low_water(edit tx)
+}
+
+// Ends a tide that a fault has stopped.
+pub fn Shore.call_off(edit self, edit tx: Tx, party: [VisitorId]) {
+  @for_each(edit tx, party, (_, visitor) => visitor.call_off())
+  @begin_low_water(edit tx)
+}
+
+fn Shore.begin_low_water(edit self, edit tx: Tx) {
+  @beats_to_flood = ebb_beats
   forecast = @forecast()
   @for_each(edit tx, @visitors.keys(), (_, visitor) => visitor.tell(forecast))
 }

@@ -1,5 +1,5 @@
 import random
-import ./staging { seeded }
+import ./staging { seeded, stage }
 import ./tide { Luck, Tide }
 
 // What the first of the party was sent before the ebb, and what each figure tried on each beat.
@@ -54,4 +54,16 @@ test "a player is sent the same bytes whether it's copies or people who do the s
   with_three_copies = play(5, luck, lines, with_seven_copies.attempts)
   expect with_seven_copies.attempts.size == 7 and with_three_copies.attempts.size == 3
   expect with_seven_copies.transcript == with_three_copies.transcript
+}
+
+test "a tide that's called off sends its party back to wait for the next" {
+  var shore = Shore { beat: 1s }, tx = Tx.for_test()
+  ann = shore.arrive()
+  shore.flood(edit tx, 1, [ann], [View(stage(["A"]), 0)])
+  shore.call_off(edit tx, [ann])
+  shore.obey(ann, "look")
+  expect shore.take_outbox(ann).text.ends_with("waiting for the tide.\n")
+
+  for _ in 1..ebb_beats { expect shore.count_down() is none }
+  expect shore.count_down() is some(party) and party == [ann]
 }

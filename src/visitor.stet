@@ -170,3 +170,8 @@ pub fn Visitor.ebb(edit self, revealed: Frozen<Ebb>) {
   @visits.push(:visit(revealed.tide, name))
   if @visits.size > archive.max_recordings { _ = @visits.remove(0) }
 }
+
+pub fn Visitor.call_off(edit self) {
+  @outing = none
+  @tell("Something went wrong in the server, and this tide is called off.")
+}
