@@ -1,4 +1,5 @@
 // These tests run the real main on a simulated network and clock.
+import tasks
 import server/scenarios {
   checkpoint, close, power_loss, send_sigterm, set_disk_fault, start, wait, write_bytes,
   write_bytes_until,
@@ -160,5 +161,25 @@ test "the game goes on when the disk is full" {
     power_loss()
     start([])
     expect receive_until("bob", "Your name").contains("TIDE 3 comes in")
+  })
+}
+
+test "players who act and leave at the same time each get their own beat" {
+  set_time_limit(120s)
+  with_server(() => {
+    gestures = ["wave", "nod", "bow"]
+    names = tasks.map(gestures, player => await_name(player))
+    expect Set.of(names).size == 3
+
+    replies = simulate(only: [], () => tasks.map(gestures, player => {
+      if player == "bow" { return send(player, "bow\nquit\n") }
+      first = send(player, "{player}\n")
+      wait(2s)
+      first + receive(player)
+    }))
+
+    expect replies[0].count("You ") == 1 and replies[0].contains("You wave.")
+    expect replies[1].count("You ") == 1 and replies[1].contains("You nod.")
+    expect replies[2] == "You walk home over the dunes.\n"
   })
 }

@@ -1,19 +1,57 @@
-// Plays the built server over real sockets. The test runner sets PROGRAM and PORT.
+// Fills the built server with players over real sockets. Their first tide fills the sea's memory,
+// so the second is the most work that a tide can be. The test runner sets PROGRAM and PORT.
 import exec
 import net
 import settings
+import tasks
 import unix
+
+const players = 200
+const plan = "wave wait bow wait ".repeat(19) + "\n"
+
+fn read_until(client: net.Conn, marker: Str) -> Text {
+  var text = ""
+  while not text.contains(marker) {
+    text.add((client.next() else panic("the server hung up before {marker}")).utf8_lossy())
+  }
+
+  text
+}
+
+fn play_tide(client: net.Conn) -> Text {
+  flood = read_until(client, "@ you")
+  client.add(plan.bytes)
+  flood + read_until(client, "Your score")
+}
+
+fn name_in(transcript: Str) -> Text {
+  (transcript.cut_text("Your name is ").1 else panic("no name was given")).cut('.').0
+}
 
 fn main() {
   program = Env.get("PROGRAM") else panic("PROGRAM isn't set")
   port = settings.port("PORT") else panic("PORT isn't set")
-  command = exec.any_program(program, ["--listen", "127.0.0.1:{port}"])
+  command = exec.any_program(program, ["--listen", "127.0.0.1:{port}", "--beat", "100ms"])
   :started(server) = exec.start(command, exec.Start { output: :pipe, error: :inherit })
     else panic("the server didn't start")
   if Exec.stream(server, :output)?.next() is none { panic("the server didn't start") }
 
-  client = net.connect("127.0.0.1", port)
-  if not (client.next() else []).starts_with("THE SEA MAKES COPIES") { panic("no welcome") }
+  var clients = List<net.Conn>()
+  for _ in 0..players {
+    client = net.connect("127.0.0.1", port)
+    _ = read_until(client, "The next tide")
+    clients.push(client)
+  }
+
+  _ = read_until(net.connect("127.0.0.1", port), "The beach is full")
+
+  first = tasks.map_index(players, index => play_tide(clients[index]))
+  second = tasks.map_index(players, index => play_tide(clients[index]))
+  for index in 0..players {
+    if name_in(first[index]) == name_in(second[index]) { panic("a player kept their name") }
+  }
+
+  if not second.any(text => text.contains("(tide ")) { panic("no copy borrowed from real play") }
 
   // On Windows, :term is a kill.
   stopped = exec.stop(server, :term, 10s)
