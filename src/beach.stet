@@ -33,6 +33,22 @@ pub type Beach {
   pub readonly feats: List<Feat> = [],
   pub readonly beat: Int = 0,  // how many have been played
 }
+  // **Movement.** Nobody is ever off the sand.
+  claim every figure in @figures {
+    0 <= figure.at.x < @ground.stretches * sand.stretch_width and 0 <= figure.at.y < sand.depth
+  }
+
+  // **Tasks.** Nobody finishes one alone.
+  claim every feat in @feats { feat.first != feat.second }
+
+pub spec fn is_within_a_step(from: Spot, to: Spot) -> Bool {
+  (to.x - from.x).abs() + (to.y - from.y).abs() <= 1
+}
+
+// A figure does what it tries, or else is refused and does nothing.
+pub spec fn has_tried(figure: Figure, action: Action) -> Bool {
+  figure.did == if figure.refusal is none { action } else { Action.rest }
+}
 
 pub fn Beach.new(stretches: Stretches, previous_names: [Text], seed: u64) -> Beach {
   var rng = random.new(seed), figures = List<Figure>()
@@ -52,6 +68,12 @@ pub fn Beach.arranged(take ground: Ground, take figures: List<Figure>) -> Beach 
 // Plays one beat, in which each figure tries one action. They go in the order of their names.
 pub fn Beach.advance(edit self, attempts: [Action]) {
   require attempts.size == @figures.size
+
+  // **Movement.** Nobody moves more than a step in a beat.
+  claim @figures.size == (old @figures).size
+  claim every index, figure in @figures {
+    is_within_a_step((old @figures)[index].at, figure.at) and has_tried(figure, attempts[index])
+  }
 
   @beat += 1
   for index, action in attempts {

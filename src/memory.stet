@@ -25,6 +25,15 @@ pub data Memory { recordings: List<Recording> } where recordings.size > 0
 
 pub fn Memory.fragment(self, at: Trace) -> Fragment { @recordings[at.recording].fragments[at.beat] }
 
+// Whether there is such a moment, and this is what was done at it.
+pub spec fn Memory.records(self, at: Trace, action: Action) -> Bool {
+  @has(at) and @recordings[at.recording].fragments[at.beat].action == action
+}
+
+pub spec fn Memory.has(self, at: Trace) -> Bool {
+  at.recording < @recordings.size and at.beat < @recordings[at.recording].fragments.size
+}
+
 // Finds the moment that's most like `now`, give or take a whim. `previous` is what was found for
 // the beat before.
 pub fn Memory.recall(
@@ -34,6 +43,8 @@ pub fn Memory.recall(
   possible: [Action],
   edit rng: Rng,
 ) -> Trace {
+  claim @has(result)
+
   follow_on = previous.map(last => Trace { ..last, beat: last.beat + 1 })
   var best = Trace { recording: 0, beat: 0 }, lowest = Int.max_value()
   for index, recording in @recordings {

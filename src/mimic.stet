@@ -14,6 +14,8 @@ pub type Mimic {
 pub fn Mimic.new(whims: Rng) -> Mimic { Mimic { whims } }
 
 pub fn Mimic.choose(edit self, seen: View, memory: Memory) -> Action {
+  claim @trail.last() is some(at) and @trail == old @trail + [at] and memory.records(at, result)
+
   @situation = @situation.next(seen)
   possible = actions.all.filter(action => seen.seems_possible(action))
   found = memory.recall(@situation, @trail.last(), possible, edit @whims)

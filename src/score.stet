@@ -22,6 +22,18 @@ pub data Score {
 }
 
 pub fn Score.new(revealed: Ebb, player: Unmasked, guesses: Map<Text, Guess>) -> Score {
+  // **Tasks.** A task pays if the partner was a person, and never otherwise.
+  claim every name: Text {
+    result.real_partners.has(name)
+      == (player.partners.has(name)
+        and any figure in revealed.figures { figure.name == name and figure.truth is :person })
+  }
+
+  // Someone who only worked with copies, and guessed nothing, earns no more than their shells.
+  claim if result.real_partners.is_empty() and guesses.is_empty() {
+    result.points() <= player.stacked
+  }
+
   guessed = guesses.keys()
   Score {
     stacked: player.stacked,

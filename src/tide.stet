@@ -30,6 +30,7 @@ pub unique type Tide {
   minds: List<Mind>,  // for each figure
   seats: List<Size>,  // each person's figure
 }
+  claim @minds.size == @beach.figures.size
 
 // The crowd grows a stretch at a time, so its size doesn't tell anyone that they're alone.
 fn stretches_for(people: Headcount) -> Stretches { people.ceil_div(people_per_stretch) }
@@ -41,6 +42,9 @@ pub fn Tide.new(
   take memory: Memory,
   luck: Luck,
 ) -> Tide {
+  // **Secrecy.** The names, the places and the size of the crowd don't depend on who is who.
+  claim identical(result.beach, Beach(stretches_for(people), previous_names, luck.scenery))
+
   beach = Beach(stretches_for(people), previous_names, luck.scenery)
   var rng = random.new(luck.secrets)
   var minds = List.filled_by(beach.figures.size, _ => Mind.mimic(Mimic(random.new(rng.next()))))
@@ -55,19 +59,55 @@ pub fn Tide.new(
 // What each person sees.
 pub fn Tide.views(self) -> List<View> { @seats.map(figure => View(@beach, figure)) }
 
+// Over one beat, a person stays a person, and a copy's trail gains a moment with this action.
+spec fn has_chosen(action: Action, before: Mind, after: Mind, memory: Memory) -> Bool {
+  :mimic(earlier) = before else return after is :person(_, _)
+  after is :mimic(later)
+    and later.trail.last() is some(at)
+    and later.trail == earlier.trail + [at]
+    and memory.records(at, action)
+}
+
 // Plays a beat. There's a choice for each person, which is none if they've gone home. Their figure
 // stays, since only a person could vanish.
 pub fn Tide.advance(edit self, choices: [Action?]) {
   require choices.size == @seats.size and @beats_left > 0
 
+  // **Copies.** What each copy tries was done at a recorded moment, which is added to its trail.
+  claim @memory == old @memory and @minds.size == (old @minds).size
+  claim every index, figure in @beach.figures {
+    any action: Action {
+      has_chosen(action, (old @minds)[index], @minds[index], @memory)
+        and beach.has_tried(figure, action)
+    }
+  }
+
+  // **Movement.** The limit is the same for people and copies.
+  claim every index, figure in @beach.figures {
+    beach.is_within_a_step((old @beach).figures[index].at, figure.at)
+  }
+
   var attempts = List<Action>()
   for figure in 0..@minds.size {
+    invariant attempts.size == figure
+    invariant every done in 0..figure {
+      has_chosen(attempts[done], (old @minds)[done], @minds[done], @memory)
+    }
+
+    invariant every later in figure..@minds.size { identical(@minds[later], (old @minds)[later]) }
+
     attempts.push(@minds[figure].choose(View(@beach, figure), choices, @memory))
   }
 
   @beach.advance(attempts)
   @beats_left -= 1
-  for figure in @seats { @minds[figure].note(View(@beach, figure)) }
+  for figure in @seats {
+    invariant every index, mind in @minds {
+      has_chosen(attempts[index], (old @minds)[index], mind, @memory)
+    }
+
+    @minds[figure].note(View(@beach, figure))
+  }
 }
 
 fn Mind.choose(edit self, seen: View, choices: [Action?], memory: Memory) -> Action {
@@ -81,9 +121,27 @@ fn Mind.note(edit self, seen: View) {
   if edit self is :person(_, recorder) { recorder.note(seen) }
 }
 
+// A copy's borrowings are the moments on its trail, each credited to the recording that it's from.
+spec fn is_true_of(truth: Truth, mind: Mind, memory: Memory) -> Bool {
+  :mimic(mimic) = mind else return truth is :person
+  truth is :mimic(borrowings)
+    and borrowings.size == mimic.trail.size
+    and every beat, at in mimic.trail {
+      memory.records(at, borrowings[beat].fragment.action)
+        and borrowings[beat].origin == memory.recordings[at.recording].origin
+        and borrowings[beat].beat == at.beat
+    }
+}
+
 // This is the only way to learn who was who, and it uses the tide up. It also returns the people's
 // recordings. Copies aren't recorded.
 pub fn Tide.ebb(take self, number: Int) -> (Ebb, List<Recording>) {
+  // **The ebb.** It tells the truth about everyone.
+  claim result.0.figures.size == @minds.size
+  claim every index, figure in result.0.figures {
+    figure.name == @beach.figures[index].name and is_true_of(figure.truth, @minds[index], @memory)
+  }
+
   var figures = List<Unmasked>(), recordings = List<Recording>()
   for index, figure in @beach.figures {
     figures.push(Unmasked {

@@ -2,7 +2,7 @@
 import ./actions { Action, Task }
 import ./beach { Beach, Figure }
 import ./ground { Thing }
-import ./sand { Direction, Offset, Stretches }
+import ./sand { Direction, Offset, Spot, Stretches }
 
 pub const sight = 3
 const within_sight: List<Offset> = sand.offsets_within(sight)
@@ -22,7 +22,29 @@ pub data View {
   landmarks: List<Landmark>,  // nearest first
 }
 
+spec fn is_within_three(a: Spot, b: Spot) -> Bool { -3 <= a.x - b.x <= 3 and -3 <= a.y - b.y <= 3 }
+
 pub fn View.new(beach: Beach, figure: Size) -> View {
+  // **Sight.** Everyone that I see is really there, and within three paces.
+  spec here = beach.figures[figure].at
+  claim every seen in result.others {
+    any other in beach.figures {
+      other.name == seen.name and other.did == seen.did and is_within_three(here, other.at)
+    }
+  }
+
+  // I see everyone else who is within three paces.
+  claim every index, other in beach.figures {
+    if index != figure and is_within_three(here, other.at) {
+      any seen in result.others { seen.name == other.name }
+    }
+  }
+
+  // The same limit applies to things on the ground.
+  claim every landmark in result.landmarks {
+    -3 <= landmark.offset.east <= 3 and -3 <= landmark.offset.south <= 3
+  }
+
   me = beach.figures[figure]
   var others = List<Sighting>()
   for index, other in beach.figures {
