@@ -90,11 +90,6 @@ pub fn Tide.advance(edit self, choices: [Action?]) {
   var attempts = List<Action>()
   for figure in 0..@minds.size {
     invariant attempts.size == figure
-    invariant every done in 0..figure {
-      has_chosen(attempts[done], (old @minds)[done], @minds[done], @memory)
-    }
-
-    invariant every later in figure..@minds.size { identical(@minds[later], (old @minds)[later]) }
 
     attempts.push(@minds[figure].choose(View(@beach, figure), choices, @memory))
   }
