@@ -26,7 +26,7 @@ pub const database = saved_state.Database<Archive>.new()
 
 // The seeded examples are never forgotten, so a copy always has something to go on.
 pub fn Archive.memory(self) -> Memory {
-  Memory { recordings: seeds.recordings + @recordings.all().values() }
+  Memory { recordings: seeds.recordings() + @recordings.all().values() }
 }
 
 fn Archive.add(edit self, tide: Int, recordings: [Recording]) {
@@ -46,12 +46,13 @@ pub fn save(tide: Int, recordings: [Recording]) {
 
 test "the oldest visits are forgotten, and the seeded examples aren't" {
   var archive = Archive {}
+  seeded = seeds.recordings()
   for tide in 1..=205 {
-    fragments: List<Fragment> = [seeds.recordings[0].fragments[0]]
+    fragments: List<Fragment> = [seeded[0].fragments[0]]
     archive.add(tide, [Recording { origin: :visit(tide, "Ann"), fragments }])
   }
 
   origins = archive.memory().recordings.map(recording => recording.origin)
-  expect origins.size == seeds.recordings.size + 200
+  expect origins.size == seeded.size + 200
   expect origins.has(:visit(6, "Ann")) and not origins.has(:visit(5, "Ann"))
 }

@@ -26,9 +26,8 @@ table Character | title: Str | greeting: Gesture | answer: Gesture | cheer: Gest
   tinker   | "the Tinker"   | :dance  | :wave  | :wave  | 1 | 0.4
 }
 
-pub const recordings: List<Recording> = rehearse_all()
-
-fn rehearse_all() -> List<Recording> {
+// These are the same every time. As a constant, they would slow every build.
+pub fn recordings() -> List<Recording> {
   var all = List<Recording>()
   for rehearsal in 1..=rehearsals { all.append(rehearse(rehearsal)) }
   all
@@ -140,7 +139,7 @@ fn wander(seen: View, edit rng: Rng) -> List<Action> {
 }
 
 test "the seeded examples show every action" {
-  fragments = recordings.flat_map(recording => recording.fragments)
+  fragments = recordings().flat_map(recording => recording.fragments)
   for action in actions.all {
     expect fragments.count(fragment => fragment.action == action) >= 10
   }

@@ -1,9 +1,11 @@
 // Helpers that set up a beach for a test.
+import ./actions { Action }
 import ./beach { Beach, Figure }
 import ./ground { Ground, Thing }
-import ./memory { Memory }
+import ./memory { Fragment, Memory, Recording }
 import ./sand { Spot }
 import ./seeds
+import ./situation { Situation }
 
 const cast: List<Text> = ["Ann", "Bob", "Cat"]
 
@@ -23,4 +25,9 @@ pub fn stage(rows: [Str]) -> Beach {
   Beach.arranged(Ground.calm(things), figures.sorted_by(figure => figure.name))
 }
 
-pub fn seeded() -> Memory { Memory { recordings: seeds.recordings } }
+pub fn seeded() -> Memory { Memory { recordings: seeds.recordings() } }
+
+pub fn memory_of_only(action: Action) -> Memory {
+  fragment = Fragment { situation: Situation {}, action }
+  Memory { recordings: [Recording { origin: :visit(1, "Eve"), fragments: [fragment] }] }
+}

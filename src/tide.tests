@@ -1,7 +1,5 @@
 import ./beach { Figure }
-import ./memory { Fragment }
-import ./situation { Situation }
-import ./staging { seeded }
+import ./staging { memory_of_only, seeded }
 
 test "a new beach looks the same, whoever is on it" (scenery: u64, secrets: u64) {
   alone = Tide(1, [], seeded(), Luck { scenery, secrets: 0 })
@@ -12,7 +10,9 @@ test "a new beach looks the same, whoever is on it" (scenery: u64, secrets: u64)
 test "a person is as likely to get one figure as another" {
   var counts = [0; 8]
   for secrets in 0..800 {
-    counts[Tide(2, [], seeded(), Luck { scenery: 1, secrets: u64(secrets) }).seats[0]] += 1
+    counts[
+      Tide(2, [], memory_of_only(:rest), Luck { scenery: 1, secrets: u64(secrets) }).seats[0]
+    ] += 1
   }
 
   expect counts.all(count => 70 <= count <= 130)
@@ -26,12 +26,10 @@ test "there are always copies, whatever the headcount" {
 }
 
 test "a sea that has only seen dancing makes copies that only dance" {
-  dance = Fragment { situation: Situation {}, action: :gesture(:dance) }
-  memory = Memory { recordings: [Recording { origin: :visit(1, "Ann"), fragments: [dance] }] }
-  var tide = Tide(1, [], memory, Luck { scenery: 1, secrets: 2 })
+  var tide = Tide(1, [], memory_of_only(:gesture(:dance)), Luck { scenery: 1, secrets: 2 })
   while tide.beats_left > 0 {
     tide.advance([none])
-    expect tide.beach.figures.count(figure => figure.did == dance.action) == 7
+    expect tide.beach.figures.count(figure => figure.did == :gesture(:dance)) == 7
   }
 }
 
