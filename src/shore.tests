@@ -1,5 +1,6 @@
 import random
-import ./staging { seeded, stage }
+import ./sand { Spot }
+import ./staging { memory_of_only, seeded, stage }
 import ./tide { Luck, Tide }
 
 // What the first of the party was sent before the ebb, and what each figure tried on each beat.
@@ -66,4 +67,44 @@ test "a tide that's called off sends its party back to wait for the next" {
 
   for _ in 1..ebb_beats { expect shore.count_down() is none }
   expect shore.count_down() is some(party) and party == [ann]
+}
+
+fn first_boulder(current: Tide) -> Spot {
+  for x in 0..sand.stretch_width {
+    for y in 0..sand.depth {
+      if current.beach.ground.at(Spot { x, y }) == :boulder { return Spot { x, y } }
+    }
+  }
+
+  panic("there's no boulder")
+}
+
+fn route(from: Spot, to: Spot) -> Text {
+  across = if to.x > from.x { "e " } else { "w " }
+  down = if to.y > from.y { "s " } else { "n " }
+  across.repeat((to.x - from.x).abs()) + down.repeat((to.y - from.y).abs())
+}
+
+test "two people who find each other are paid at each ebb" {
+  var shore = Shore { beat: 1s }, tx = Tx.for_test()
+  party = [shore.arrive(), shore.arrive()]
+  for number in 1..=2 {
+    var current = Tide(2, [], memory_of_only(:rest), Luck { scenery: u64(number), secrets: 1 })
+    shore.flood(edit tx, number, party, current.views())
+    for seat, seen in current.views() {
+      shore.obey(party[seat], route(seen.me.at, first_boulder(current)) + "lift")
+    }
+
+    while current.beats_left > 0 {
+      current.advance(shore.take_choices(party))
+      shore.show(edit tx, party, current.views(), current.beats_left)
+    }
+
+    names = current.views().map(seen => seen.me.name)
+    shore.obey(party[0], "trust {names[1]}")
+    shore.obey(party[1], "doubt {names[0]}")
+    shore.ebb(edit tx, party, Frozen.of(current.ebb(number).0))
+    expect shore.take_outbox(party[0]).text.contains("score is 13, which makes {13 * number} ")
+    expect shore.take_outbox(party[1]).text.contains("score is 5, which makes {5 * number} ")
+  }
 }
