@@ -3,6 +3,7 @@
 ## Open questions
 - The spec doesn't say what happens when a task for two is shared with a copy. Refusing it would give the copy away, so it goes through like any other, and costs points at the ebb.
 - The spec doesn't say when a newcomer may join. A figure that appeared in mid-tide could only be a person, so newcomers wait for the next tide.
+- The spec doesn't say whether one person may connect twice. Nothing stops it, so they could partner themselves, as could friends who talk outside the game.
 
 ## Rules that must always hold
 1. Everything a copy does, even standing still, is something that was done at a recorded moment, and the ebb can name that moment.
@@ -12,3 +13,18 @@
 5. At each tide I get a new name, which nobody else has, and nobody had in the tide before.
 6. A task for two takes two, and only pays if my partner was a person.
 7. The ebb tells the truth about who was who.
+
+## Other rules
+- The beach has one stretch, with eight figures, for every five people or fewer. Copies make up the rest, so the crowd's size never tells me that I'm alone.
+- A tide comes 10 beats after someone arrives at an empty beach, and 20 beats after an ebb. It ends early if all of its people leave.
+- If I leave in mid-tide, my figure stands where it was until the ebb, and still counts as a person.
+- Walking is never diagonal, but for sight and reach a diagonal is one pace. Figures and things don't block the way.
+- I can carry three shells. When two figures want the same thing in a beat, the earlier name in the alphabet gets it.
+- An action that's refused uses up the beat and ends my plan. To others it looks like standing still, and it's recorded that way. A copy can be refused too, and its trace shows what it tried.
+- While I hold a boulder or a capstone, I can gesture, but can't take or stack shells.
+- I can only guess about figures that I've seen. `trace` covers everyone in the last tide that I played.
+- A visit is recorded up to its last action, and only if it had at least eight. Copies are never recorded.
+- The sea keeps the latest 200 visits, and all of the seeded examples. A recording has a tide's number and name, and nothing else about the player.
+- A tide is saved at its ebb. One that's cut off by a shutdown or a fault is forgotten, and so is one that can't be saved, which is logged. A restart or a fault also forgets that tide's names, so they may come up in the next.
+- My total score, and the ebb's knowing which visits were mine, last as long as my connection.
+- A line that isn't a command is forgiven. The connection ends after a line of over 1,024 bytes, 15 minutes without typing, or 128 KB of unread output.

@@ -32,7 +32,9 @@ pub const help = """
     trace NAME  after an ebb, list where a copy got each action
     help        this list
     quit        go home
-  On the map: @ you  * shell  1 2 ^ a growing cairn  ! crowned  # boulder  ~ sea  " dunes
+  At the ebb, a task pays if your partner was a person, and costs you if not.
+  On the map: @ you  * shell  1 2 ^ a growing cairn
+              ! crowned  # boulder  ~ sea  " dunes
   """
 
 pub fn parse(line: Str) -> Command? {
