@@ -40,9 +40,11 @@ pub fn View.new(beach: Beach, figure: Size) -> View {
     }
   }
 
-  // The same limit applies to things on the ground.
+  // The same goes for things on the ground.
   claim every landmark in result.landmarks {
-    -3 <= landmark.offset.east <= 3 and -3 <= landmark.offset.south <= 3
+    -3 <= landmark.offset.east <= 3
+      and -3 <= landmark.offset.south <= 3
+      and beach.ground.at(here.plus(landmark.offset)) == landmark.thing
   }
 
   me = beach.figures[figure]
