@@ -98,14 +98,45 @@ test "typing faster doesn't make anyone walk faster" {
   })
 }
 
-test "a tide that everyone has left ends early" {
+test "a tide that everyone has left runs its course" {
   with_server(() => {
     _ = await_name("ann")
     _ = receive("bob")
     close("ann")
-    wait(2s)
+    wait(79s)
+    expect receive("bob") == ""
+    wait(1s)
     expect receive("bob") == "The next tide is due in 20 seconds.\n"
   })
+}
+
+// What Ann, who comes as the server starts, is doing while Bob waits.
+type Company = absent | gone | leaving | staying
+
+// Lists what Bob is told in each ten seconds, from his arrival until he's given a name.
+fn told_while_waiting(arrival: Duration, ann: Company) -> List<Text> {
+  var told = List<Text>()
+  with_server(() => {
+    if ann is not :absent { _ = receive("ann") }
+    wait(arrival - Duration.from_ms(checkpoint().at) - 2s)
+    if ann is :gone { close("ann") }
+    wait(2s)
+
+    told.push(receive("bob"))
+    if ann is :leaving { close("ann") }
+    while not told.any(text => text.contains("TIDE")) {
+      wait(10s)
+      told.push(receive("bob").cut_text("Your name is ").0)
+    }
+  })
+
+  told
+}
+
+test "a newcomer can't tell from the wait whether anyone else is there" {
+  arrival = each(5.5s, 55.5s, 95.5s, 125.5s)
+  expect told_while_waiting(arrival, each<Company>(:gone, :leaving, :staying))
+    == told_while_waiting(arrival, :absent)
 }
 
 test "only the ebb says who was who" {

@@ -33,11 +33,10 @@ fn play_tide(
   first_views = tide.views()
   shared_state.change(Shared, (state, tx) => state.flood(edit tx, number, party, first_views))
 
+  // This goes on even if everyone leaves, or those who are waiting would know that they had.
   while tide.beats_left > 0 {
     if tasks.sleep(beat) is not :woke { return none }
     choices = shared_state.change(Shared, (state, _) => state.take_choices(party))
-    if choices.all(choice => choice is none) { break }
-
     tide.advance(choices)
     views = tide.views()
     beats_left = tide.beats_left

@@ -7,7 +7,7 @@ import ./tide { beats_per_tide }
 import ./view { View }
 import ./visitor { Outbox, Visitor }
 
-const gathering_beats = 10  // from the first arrival at an empty beach to its tide
+const gathering_beats = 10  // from the server's start to its first tide
 const ebb_beats = 20
 const warning_beats = 15
 
@@ -63,9 +63,10 @@ pub fn Shore.take_outbox(edit self, id: VisitorId) -> Outbox {
 
 // ## For the tide
 
-// Lets a beat of low water pass. If the tide is due, it returns the party that will play it.
+// Lets a beat of low water pass. If the tide is due, it returns the party that will play it, which
+// may be empty. A tide that waited for someone would tell them that they're alone.
 pub fn Shore.count_down(edit self) -> List<VisitorId>? {
-  @beats_to_flood = if @visitors.is_empty() { gathering_beats } else { @beats_to_flood - 1 }
+  @beats_to_flood -= 1
   if @beats_to_flood > 0 { none } else { @visitors.keys() }
 }
 

@@ -14,7 +14,7 @@ pub const beats_per_tide = 80
 const people_per_stretch = 5
 pub const max_people = people_per_stretch * sand.max_stretches
 
-pub type Headcount = Int where 1 <= it <= max_people
+pub type Headcount = Int where 0 <= it <= max_people
 
 // All that players can see of a new beach comes from `scenery`, so working that number out would
 // tell them nothing about who is who.
@@ -33,7 +33,7 @@ pub unique type Tide {
   claim @minds.size == @beach.figures.size
 
 // The crowd grows a stretch at a time, so its size doesn't tell anyone that they're alone.
-fn stretches_for(people: Headcount) -> Stretches { people.ceil_div(people_per_stretch) }
+fn stretches_for(people: Headcount) -> Stretches { max(people.ceil_div(people_per_stretch), 1) }
 
 // The figures are named and placed first. Then people draw lots for them, and copies get the rest.
 pub fn Tide.new(

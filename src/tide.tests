@@ -3,7 +3,7 @@ import ./staging { memory_of_only, seeded }
 
 test "a new beach looks the same, whoever is on it" (scenery: u64, secrets: u64) {
   alone = Tide(1, [], seeded(), Luck { scenery, secrets: 0 })
-  expect Tide(each(1..=5), [], seeded(), Luck { scenery, secrets }).beach.figures
+  expect Tide(each(0..=5), [], seeded(), Luck { scenery, secrets }).beach.figures
     == alone.beach.figures
 }
 
@@ -19,7 +19,7 @@ test "a person is as likely to get one figure as another" {
 }
 
 test "there are always copies, whatever the headcount" {
-  people = each(1, 5, 6, 199, 200)
+  people = each(0, 1, 5, 6, 199, 200)
   tide = Tide(people, [], seeded(), Luck { scenery: 1, secrets: 2 })
   expect tide.minds.count(mind => mind is :person(_, _)) == people
   expect 8 * tide.minds.count(mind => mind is :mimic(_)) >= 3 * tide.minds.size
