@@ -17,6 +17,7 @@
 ## Other rules
 - The beach has one stretch, with eight figures, for every five people or fewer. Copies make up the rest, so the crowd's size never tells me that I'm alone.
 - The first tide comes 10 beats after the server starts, and each later one 20 beats after an ebb. Every tide is numbered and runs its full length, even if nobody is on it.
+- Beats fall at fixed times. If the server is too busy for one, the game pauses until the next.
 - If I leave in mid-tide, my figure stands where it was until the ebb, and still counts as a person.
 - Walking is never diagonal, but for sight and reach a diagonal is one pace. Figures and things don't block the way.
 - I can carry three shells. When two figures want the same thing in a beat, the earlier name in the alphabet gets it.

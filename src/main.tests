@@ -139,6 +139,18 @@ test "a newcomer can't tell from the wait whether anyone else is there" {
     == told_while_waiting(arrival, :absent)
 }
 
+// In a scene, the disk is the only work that takes time. On the slower one, saving outlasts a beat.
+test "work doesn't delay later beats, unless it makes the sea miss a whole one" {
+  (disk_delay, cycle) = each((100ms, 100s), (300ms, 101s))
+  with_server(() => {
+    _ = await_name("ann")
+    since = checkpoint()
+    set_disk_fault(:slow(disk_delay))
+    _ = await_name("ann")
+    expect (checkpoint().at - since.at - cycle.ms()).abs() <= 1  // A sleep can be 1 ms late.
+  })
+}
+
 test "only the ebb says who was who" {
   with_server(() => {
     _ = receive("bob")

@@ -6,12 +6,23 @@ import ./archive { database }
 import ./shore { Shared, VisitorId }
 import ./tide { Luck, Tide }
 
+// Beats fall at fixed times. If each began when the last one's work was done, the copies' searches
+// would add up over a tide, and a stopwatch could count them.
+type Pulse { started: MonotonicTime, beat: Duration }
+
+// Returns false if the server is shutting down.
+fn Pulse.wait_for_beat(self) -> Bool {
+  elapsed = Clock.monotonic() - @started
+  tasks.sleep(elapsed.round_down(@beat) + @beat - elapsed) is :woke
+}
+
 pub fn run(beat: Duration) {
+  pulse = Pulse { started: Clock.monotonic(), beat }
   var number = database.state().last_tide, names = List<Text>()
-  while tasks.sleep(beat) is :woke {
+  while pulse.wait_for_beat() {
     party = shared_state.change(Shared, (state, _) => state.count_down()) else continue
     number += 1
-    used_names = tasks.isolated(() => play_tide(number, party, names, beat)) catch why {
+    used_names = tasks.isolated(() => play_tide(number, party, names, pulse)) catch why {
       Log.line("tide {number} was stopped: {why}")
       shared_state.change(Shared, (state, tx) => state.call_off(edit tx, party))
       continue
@@ -22,12 +33,7 @@ pub fn run(beat: Duration) {
 }
 
 // Returns the names that were used, or none if the server is shutting down.
-fn play_tide(
-  number: Int,
-  party: [VisitorId],
-  previous_names: [Text],
-  beat: Duration,
-) -> List<Text>? {
+fn play_tide(number: Int, party: [VisitorId], previous_names: [Text], pulse: Pulse) -> List<Text>? {
   luck = Luck { scenery: new_seed(), secrets: new_seed() }
   var tide = Tide(party.size, previous_names, database.state().memory(), luck)
   first_views = tide.views()
@@ -35,7 +41,7 @@ fn play_tide(
 
   // This goes on even if everyone leaves, or those who are waiting would know that they had.
   while tide.beats_left > 0 {
-    if tasks.sleep(beat) is not :woke { return none }
+    if not pulse.wait_for_beat() { return none }
     choices = shared_state.change(Shared, (state, _) => state.take_choices(party))
     tide.advance(choices)
     views = tide.views()
