@@ -23,10 +23,14 @@ pub table Direction | offset: Offset {
 }
 
 pub fn Spot.plus(self, offset: Offset) -> Spot {
+  claim result.x - @x == offset.east and result.y - @y == offset.south
+
   Spot { x: @x + offset.east, y: @y + offset.south }
 }
 
 pub fn Spot.offset_to(self, other: Spot) -> Offset {
+  claim @x + result.east == other.x and @y + result.south == other.y
+
   Offset { east: other.x - @x, south: other.y - @y }
 }
 
@@ -42,9 +46,25 @@ pub fn Offset.steps(self) -> Int { @east.abs() + @south.abs() }
 
 // Lists the offsets of up to this many paces, nearest first.
 pub fn offsets_within(paces: Int) -> List<Offset> {
+  claim every offset: Offset {
+    result.has(offset) == (-paces <= offset.east <= paces and -paces <= offset.south <= paces)
+  }
+
   var offsets = List<Offset>()
   for south in -paces..=paces {
-    for east in -paces..=paces { offsets.push(Offset { east, south }) }
+    invariant every offset: Offset {
+      offsets.has(offset) == (-paces <= offset.east <= paces and -paces <= offset.south < south)
+    }
+
+    spec earlier_rows = offsets
+    for east in -paces..=paces {
+      invariant every offset: Offset {
+        offsets.has(offset)
+          == (earlier_rows.has(offset) or (offset.south == south and -paces <= offset.east < east))
+      }
+
+      offsets.push(Offset { east, south })
+    }
   }
 
   offsets.sorted_by(offset => offset.steps())

@@ -24,27 +24,47 @@ pub data View {
 
 spec fn is_within_three(a: Spot, b: Spot) -> Bool { -3 <= a.x - b.x <= 3 and -3 <= a.y - b.y <= 3 }
 
+// A sighting gives a figure's true name, place, action and hold.
+spec fn is_sighting_of(seen: Sighting, other: Figure, me: Figure) -> Bool {
+  seen.name == other.name
+    and seen.did == other.did
+    and me.at.x + seen.offset.east == other.at.x
+    and me.at.y + seen.offset.south == other.at.y
+    and is_hold_of(seen.hold, other, me)
+}
+
+spec fn is_hold_of(seen: Hold?, other: Figure, me: Figure) -> Bool {
+  theirs = other.grip else return seen is none
+  seen is some(hold)
+    and hold.task == theirs.task
+    and hold.is_done == theirs.is_done
+    and hold.is_with_me == (me.grip is some(mine) and mine.site == theirs.site)
+}
+
 pub fn View.new(beach: Beach, figure: Size) -> View {
-  // **Sight.** Everyone that I see is really there, and within three paces.
+  claim result.me == beach.figures[figure] and result.stretches == beach.ground.stretches
+
+  // **Sight.** I see just the others who are within three paces, each once and as they really are.
   spec here = beach.figures[figure].at
-  claim every seen in result.others {
-    any other in beach.figures {
-      other.name == seen.name and other.did == seen.did and is_within_three(here, other.at)
-    }
+  spec nearby = range_list(0, beach.figures.size)
+    .filter(index => index != figure and is_within_three(here, beach.figures[index].at))
+  claim result.others.size == nearby.size
+  claim every place, seen in result.others {
+    is_sighting_of(seen, beach.figures[nearby[place]], result.me)
   }
 
-  // I see everyone else who is within three paces.
-  claim every index, other in beach.figures {
-    if index != figure and is_within_three(here, other.at) {
-      any seen in result.others { seen.name == other.name }
-    }
-  }
-
-  // The same goes for things on the ground.
+  // Each thing that I see is really there, and within three paces.
   claim every landmark in result.landmarks {
     -3 <= landmark.offset.east <= 3
       and -3 <= landmark.offset.south <= 3
       and beach.ground.at(here.plus(landmark.offset)) == landmark.thing
+  }
+
+  // I see every thing that's within three paces.
+  claim every spot: Spot {
+    if is_within_three(here, spot) and beach.ground.at(spot) is some(thing) {
+      result.landmarks.has(Landmark { thing, offset: here.offset_to(spot) })
+    }
   }
 
   me = beach.figures[figure]
