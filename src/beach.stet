@@ -2,7 +2,7 @@
 // figures are copies, so the rules can't treat them differently.
 import random
 import ./actions { Action, Refusal, Task }
-import ./ground { Ground }
+import ./ground { Ground, is_in_reach }
 import ./names
 import ./sand { Spot, Stretches }
 
@@ -34,9 +34,7 @@ pub type Beach {
   pub readonly beat: Int = 0,  // how many have been played
 }
   // **Movement.** Nobody is ever off the sand.
-  claim every figure in @figures {
-    0 <= figure.at.x < @ground.stretches * sand.stretch_width and 0 <= figure.at.y < sand.depth
-  }
+  claim every figure in @figures { sand.covers(@ground.stretches, figure.at.x, figure.at.y) }
 
   // **Tasks.** Nobody finishes one alone.
   claim every feat in @feats { feat.first != feat.second }
@@ -48,6 +46,73 @@ pub spec fn is_within_a_step(from: Spot, to: Spot) -> Bool {
 // A figure does what it tries, or else is refused and does nothing.
 pub spec fn has_tried(figure: Figure, action: Action) -> Bool {
   figure.did == if figure.refusal is none { action } else { Action.rest }
+}
+
+// A figure keeps its name, and only moves by the step that it's seen to take. Resting and gestures
+// are never refused, and a step only where the sand ends.
+pub spec fn has_obeyed(before: Figure, after: Figure, action: Action, stretches: Int) -> Bool {
+  after.name == before.name and has_tried(after, action) and match action {
+    :step(direction) => {
+      x = before.at.x + Int(direction is :east) - Int(direction is :west)
+      y = before.at.y + Int(direction is :south) - Int(direction is :north)
+      if sand.covers(stretches, x, y) {
+        after.refusal is none and after.at.x == x and after.at.y == y
+      } else {
+        after.refusal == :edge and after.at == before.at
+      }
+    }
+    :rest | :gesture(_) => after.refusal is none and after.at == before.at
+    :gather | :stack | :take_hold(_) => after.at == before.at
+  }
+}
+
+spec fn needs_hands(action: Action) -> Bool { action is :gather | :stack | :take_hold(_) }
+
+// Whether a figure can do this with its hands at this spot, which has so many holders.
+spec fn can_handle(
+  figure: Figure,
+  action: Action,
+  ground: Ground,
+  spot: Spot,
+  holders: Int,
+) -> Bool {
+  (figure.grip?.is_done else true) and match action {
+    :gather => figure.shells != 3 and ground.offers(:shell, figure.at, spot)
+    :stack => figure.shells != 0 and ground.offers_room(figure.at, spot)
+    :take_hold(:lift) => holders < 2 and ground.offers(:boulder, figure.at, spot)
+    :take_hold(:crown) => holders < 2 and ground.offers(:cairn, figure.at, spot)
+    :rest | :gesture(_) | :step(_) => false
+  }
+}
+
+spec fn holders_of(site: Spot, figures: [Figure]) -> Int {
+  figures.count(figure => figure.grip?.site == site)
+}
+
+// Whether someone whose turn is earlier tries to use their hands in reach of this spot.
+spec fn is_contested(spot: Spot, figures: [Figure], attempts: [Action], turn: Int) -> Bool {
+  any earlier in 0..min(turn, min(figures.size, attempts.size)) {
+    needs_hands(attempts[earlier]) and is_in_reach(figures[earlier].at, spot)
+  }
+}
+
+// If a figure was refused, then each spot that would have served it was contested.
+spec fn is_refused_fairly(after: Figure, turn: Int, before: Beach, attempts: [Action]) -> Bool {
+  if after.refusal is none or not (0 <= turn < min(before.figures.size, attempts.size)) {
+    return true
+  }
+
+  every spot: Spot {
+    if can_handle(
+      before.figures[turn],
+      attempts[turn],
+      before.ground,
+      spot,
+      holders_of(spot, before.figures),
+    ) {
+      is_contested(spot, before.figures, attempts, turn)
+    }
+  }
 }
 
 pub fn Beach.new(stretches: Stretches, previous_names: [Text], seed: u64) -> Beach {
@@ -75,14 +140,57 @@ pub fn Beach.advance(edit self, attempts: [Action]) {
     is_within_a_step((old @figures)[index].at, figure.at) and has_tried(figure, attempts[index])
   }
 
-  @beat += 1
-  for index, action in attempts {
-    held = @figures.filter_map(figure => figure.grip?.site)
-    @figures[index].attempt(action, edit @ground, held)
+  // **Actions.** Everyone walks, rests and gestures as they choose.
+  claim @ground.stretches == old @ground.stretches
+  claim every index, figure in @figures {
+    has_obeyed((old @figures)[index], figure, attempts[index], @ground.stretches)
   }
 
+  // Nor is a shell, a cairn or a hold refused, unless someone else may have got there first.
+  claim every index, figure in @figures { is_refused_fairly(figure, index, old self, attempts) }
+
+  @beat += 1
+  @take_turns(attempts)
   for index in 0..@figures.size { @heave(index) }
   @ground.wash(@beat)
+}
+
+fn Beach.take_turns(edit self, attempts: [Action]) {
+  require attempts.size == @figures.size
+  claim @figures.size == attempts.size and @ground.stretches == old @ground.stretches
+  claim every index, figure in @figures {
+    has_obeyed((old @figures)[index], figure, attempts[index], @ground.stretches)
+  }
+
+  claim every index, figure in @figures { is_refused_fairly(figure, index, old self, attempts) }
+
+  for turn, action in attempts {
+    invariant @figures.size == attempts.size and @ground.stretches == old @ground.stretches
+    invariant every index in turn..@figures.size { @figures[index] == (old @figures)[index] }
+    invariant every index in 0..turn {
+      has_obeyed((old @figures)[index], @figures[index], attempts[index], @ground.stretches)
+    }
+
+    invariant every index in 0..turn {
+      is_refused_fairly(@figures[index], index, old self, attempts)
+    }
+
+    invariant every spot: Spot {
+      if not is_contested(spot, old @figures, attempts, turn) {
+        @ground.at(spot) == (old @ground).at(spot)
+          and holders_of(spot, @figures) <= holders_of(spot, old @figures)
+      }
+    }
+
+    held = held_sites(@figures)
+    @figures[turn].attempt(action, edit @ground, held)
+  }
+}
+
+fn held_sites(figures: [Figure]) -> List<Spot> {
+  claim every site: Spot { result.count_of(site) == holders_of(site, figures) }
+
+  figures.filter_map(figure => figure.grip?.site)
 }
 
 // Counts a beat of work for a figure that has a partner. The later of the two finishes the task.
@@ -123,6 +231,22 @@ pub fn Beach.past_partners(self, index: Size) -> List<Text> {
 }
 
 fn Figure.attempt(edit self, action: Action, edit ground: Ground, held: [Spot]) {
+  claim ground.stretches == old ground.stretches
+  claim has_obeyed(old self, self, action, ground.stretches)
+  claim if needs_hands(action) {
+    (@refusal is none) == any spot: Spot {
+      can_handle(old self, action, old ground, spot, held.count_of(spot))
+    }
+  }
+
+  // Only hands change the ground or take hold of it, and only in reach.
+  claim every spot: Spot {
+    if not (needs_hands(action) and is_in_reach(old @at, spot)) {
+      ground.at(spot) == (old ground).at(spot)
+        and (@grip?.site != spot or (old @grip)?.site == spot)
+    }
+  }
+
   if @grip is some(grip) and grip.is_done { @grip = none }
   @did = action
   @refusal = none

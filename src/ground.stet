@@ -58,8 +58,39 @@ fn Ground.wash_up(edit self, thing: Thing) {
   }
 }
 
+pub spec fn is_in_reach(from: Spot, spot: Spot) -> Bool {
+  -1 <= spot.x - from.x <= 1 and -1 <= spot.y - from.y <= 1
+}
+
+// Whether this is a spot on the sand that can be reached, with this thing on it.
+pub spec fn Ground.offers(self, thing: Thing?, from: Spot, spot: Spot) -> Bool {
+  is_in_reach(from, spot) and sand.covers(@stretches, spot.x, spot.y) and @at(spot) == thing
+}
+
+pub spec fn Ground.offers_room(self, from: Spot, spot: Spot) -> Bool {
+  @offers(:waist, from, spot) or @offers(:footing, from, spot) or @offers(none, from, spot)
+}
+
+spec fn is_same_beyond_reach(before: Ground, after: Ground, from: Spot) -> Bool {
+  every spot: Spot { is_in_reach(from, spot) or after.at(spot) == before.at(spot) }
+}
+
 // Finds the nearest spot in reach that's wanted.
 fn Ground.nearest(self, from: Spot, is_wanted: fn(Spot) -> Bool) -> Spot? {
+  claim if result is some(spot) {
+    is_in_reach(from, spot) and sand.covers(@stretches, spot.x, spot.y) and is_wanted(spot)
+  } else {
+    every spot: Spot {
+      if is_in_reach(from, spot) and sand.covers(@stretches, spot.x, spot.y) { not is_wanted(spot) }
+    }
+  }
+
+  prove every spot: Spot {
+    if is_in_reach(from, spot) {
+      within_reach.has(Offset { east: spot.x - from.x, south: spot.y - from.y })
+    }
+  }
+
   for offset in within_reach {
     spot = from.plus(offset)
     if spot.is_on_sand(@stretches) and is_wanted(spot) { return spot }
@@ -69,12 +100,18 @@ fn Ground.nearest(self, from: Spot, is_wanted: fn(Spot) -> Bool) -> Spot? {
 }
 
 pub fn Ground.gather(edit self, from: Spot) {
+  claim succeeds == any spot: Spot { (old self).offers(:shell, from, spot) }
+  claim is_same_beyond_reach(old self, self, from)
+
   spot = @nearest(from, near => @at(near) == :shell) else fail Refusal.no_shell
   @things.swap_remove(spot)
 }
 
 // Adds a shell to an unfinished cairn, or else begins one.
 pub fn Ground.stack(edit self, from: Spot) {
+  claim succeeds == any spot: Spot { (old self).offers_room(from, spot) }
+  claim is_same_beyond_reach(old self, self, from)
+
   if @nearest(from, near => @at(near) == :waist) is some(spot) {
     @things[spot] = :cairn
   } else if @nearest(from, near => @at(near) == :footing) is some(spot) {
@@ -87,6 +124,14 @@ pub fn Ground.stack(edit self, from: Spot) {
 
 // Finds somewhere to do a task. `held` has a spot once for each figure that has hold of it.
 pub fn Ground.site_for(self, task: Task, from: Spot, held: [Spot]) -> Spot {
+  claim if succeeds {
+    @offers(needed_for(task), from, result) and held.count_of(result) < 2
+  } else {
+    every site: Spot {
+      if @offers(needed_for(task), from, site) { held.count_of(site) >= 2 }
+    }
+  }
+
   @nearest(from, near => @at(near) == needed_for(task) and held.count(spot => spot == near) < 2)
     else fail match task {
       :lift => Refusal.no_boulder

@@ -38,6 +38,11 @@ pub fn Spot.is_on_sand(self, stretches: Stretches) -> Bool {
   0 <= @x < stretches * stretch_width and 0 <= @y < depth
 }
 
+// The claims' own word for it, so that they don't share a slip with the code.
+pub spec fn covers(stretches: Int, x: Int, y: Int) -> Bool {
+  0 <= x < stretches * stretch_width and 0 <= y < depth
+}
+
 // For sight and reach, a diagonal counts as one pace.
 pub fn Offset.paces(self) -> Int { max(@east.abs(), @south.abs()) }
 
