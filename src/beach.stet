@@ -36,8 +36,17 @@ pub type Beach {
   // **Movement.** Nobody is ever off the sand.
   claim every figure in @figures { sand.covers(@ground.stretches, figure.at.x, figure.at.y) }
 
+  // **Names.** No two figures have the same one.
+  claim have_distinct_names(@figures)
+
   // **Tasks.** Nobody finishes one alone.
   claim every feat in @feats { feat.first != feat.second }
+
+pub spec fn have_distinct_names(figures: [Figure]) -> Bool {
+  every later in 0..figures.size {
+    every earlier in 0..later { figures[earlier].name != figures[later].name }
+  }
+}
 
 pub spec fn is_within_a_step(from: Spot, to: Spot) -> Bool {
   (to.x - from.x).abs() + (to.y - from.y).abs() <= 1
@@ -116,8 +125,17 @@ spec fn is_refused_fairly(after: Figure, turn: Int, before: Beach, attempts: [Ac
 }
 
 pub fn Beach.new(stretches: Stretches, previous_names: [Text], seed: u64) -> Beach {
+  claim result.figures.size == stretches * 8
+
+  // **Names.** Nobody has a name from the tide before.
+  claim every figure in result.figures { not previous_names.has(figure.name) }
+
   var rng = random.new(seed), figures = List<Figure>()
-  for name in names.deal(stretches, previous_names, edit rng) {
+  dealt = names.deal(stretches, previous_names, edit rng)
+  for placed, name in dealt {
+    invariant figures.size == placed
+      and every index in 0..placed { figures[index].name == dealt[index] }
+
     figures.push(Figure { name, at: sand.any_spot(rng.below(stretches), edit rng) })
   }
 
@@ -126,6 +144,7 @@ pub fn Beach.new(stretches: Stretches, previous_names: [Text], seed: u64) -> Bea
 
 pub fn Beach.arranged(take ground: Ground, take figures: List<Figure>) -> Beach {
   require figures.all(figure => figure.at.is_on_sand(ground.stretches))
+  proved require have_distinct_names(figures)
 
   Beach { ground, figures }
 }

@@ -16,11 +16,23 @@ const endings: List<Text> = [
   "ith", "ock", "old", "oma", "ona", "ora", "ott", "ula", "und", "wen",
 ]
 
+pub spec fn are_distinct(names: [Text]) -> Bool {
+  every later in 0..names.size {
+    every earlier in 0..later { names[earlier] != names[later] }
+  }
+}
+
 // Names a crowd, in alphabetical order, with none of the names from the tide before.
 pub fn deal(stretches: Stretches, previous: [Text], edit rng: Rng) -> List<Text> {
+  claim result.size == stretches * 8 and are_distinct(result)
+  claim every name in result { not previous.has(name) }
+
   var taken = Set.of(previous), dealt = List<Text>()
   order = rng.sample(beginnings, beginnings.size)
   for index in 0..stretches * sand.figures_per_stretch {
+    invariant every name in previous { taken.has(name) }
+    invariant every name in dealt { not previous.has(name) }
+
     beginning = order[index % order.size]
     free = endings.map(ending => beginning + ending).filter(name => not taken.has(name))
     name = rng.choice(free) else panic("there are enough names for two tides")
