@@ -32,6 +32,20 @@ pub unique type Tide {
 }
   claim @minds.size == @beach.figures.size
 
+  // **Seats.** Each seat has one figure for the whole tide, and every other figure is a copy.
+  claim every seat, figure in @seats {
+    figure < @minds.size and @minds[figure] is :person(owner, _) and owner == seat
+  }
+
+  claim every figure, mind in @minds {
+    if mind is :person(seat, _) { seat < @seats.size and @seats[seat] == figure }
+  }
+
+  claim every method { @seats == old @seats }
+
+// The secret, which is each seat's figure. Only claims can ask for it.
+pub spec fn Tide.people(self) -> [Size] { @seats }
+
 // The crowd grows a stretch at a time, so its size doesn't tell anyone that they're alone.
 fn stretches_for(people: Headcount) -> Stretches { max(people.ceil_div(people_per_stretch), 1) }
 
@@ -45,9 +59,14 @@ pub fn Tide.new(
   // **Secrecy.** The names, the places and the size of the crowd don't depend on who is who.
   claim identical(result.beach, Beach(stretches_for(people), previous_names, luck.scenery))
 
+  // Everyone gets a figure, and at least three figures in eight are copies.
+  claim result.people().size == people and 8 * people <= 5 * result.beach.figures.size
+  claim result.beats_left == 80
+
   beach = Beach(stretches_for(people), previous_names, luck.scenery)
   var rng = random.new(luck.secrets)
-  var minds = List.filled_by(beach.figures.size, _ => Mind.mimic(Mimic(random.new(rng.next()))))
+  whims = List.filled_by(beach.figures.size, _ => random.new(rng.next()))
+  var minds = whims.map(whim => Mind.mimic(Mimic(whim)))
   var seats: List<Size> = List.filled_by(beach.figures.size, figure => figure)
   rng.shuffle(edit seats)
   seats.truncate(people)
@@ -57,7 +76,13 @@ pub fn Tide.new(
 }
 
 // What each person sees.
-pub fn Tide.views(self) -> List<View> { @seats.map(figure => View(@beach, figure)) }
+pub fn Tide.views(self) -> List<View> {
+  // **Seats.** The view for a seat is from that seat's figure.
+  claim result.size == @people().size
+  claim every seat, figure in @people() { result[seat] == View(@beach, figure) }
+
+  @seats.map(figure => View(@beach, figure))
+}
 
 // Over one beat, a person stays a person, and a copy's trail gains a moment with this action.
 spec fn has_chosen(action: Action, before: Mind, after: Mind, memory: Memory) -> Bool {
@@ -78,8 +103,18 @@ pub fn Tide.advance(edit self, choices: [Action?]) {
   claim every index, figure in @beach.figures {
     any action: Action {
       has_chosen(action, (old @minds)[index], @minds[index], @memory)
-        and beach.has_tried(figure, action)
+        and beach.has_obeyed((old @beach).figures[index], figure, action, @beach.ground.stretches)
     }
+  }
+
+  // **Seats.** The choice for a seat is what that seat's figure tries.
+  claim every seat, index in @people() {
+    beach.has_obeyed(
+      (old @beach).figures[index],
+      @beach.figures[index],
+      choices[seat] else :rest,
+      @beach.ground.stretches,
+    )
   }
 
   // **Movement.** The limit is the same for people and copies.
@@ -135,6 +170,11 @@ pub fn Tide.ebb(take self, number: Int) -> (Ebb, List<Recording>) {
   claim result.0.figures.size == @minds.size
   claim every index, figure in result.0.figures {
     figure.name == @beach.figures[index].name and is_true_of(figure.truth, @minds[index], @memory)
+  }
+
+  // **Seats.** Those that it calls people are just the seats' figures.
+  claim every index, figure in result.0.figures {
+    (figure.truth is :person) == @people().has(index)
   }
 
   var figures = List<Unmasked>(), recordings = List<Recording>()
