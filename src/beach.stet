@@ -17,6 +17,12 @@ pub data Grip { task: Task, site: Spot, beats_shared: Int = 0, is_done: Bool = f
 // A finished task, and the two figures that did it.
 pub data Feat { task: Task, first: Size, second: Size }
 
+pub spec fn Feat.was_by(self, figure: Int) -> Bool { @first == figure or @second == figure }
+
+pub spec fn Feat.partner_of(self, figure: Int) -> Size {
+  if @first == figure { @second } else { @first }
+}
+
 pub data Figure {
   name: Text,
   at: Spot,
@@ -40,7 +46,7 @@ pub type Beach {
   claim have_distinct_names(@figures)
 
   // **Tasks.** Nobody finishes one alone.
-  claim every feat in @feats { feat.first != feat.second }
+  claim every feat in @feats { feat.first < feat.second < @figures.size }
 
 pub spec fn have_distinct_names(figures: [Figure]) -> Bool {
   every later in 0..figures.size {
@@ -238,8 +244,22 @@ fn Beach.partner_of(self, index: Size, site: Spot) -> Size? {
   none
 }
 
+// A figure's partner in each task that it has finished.
+pub spec fn Beach.workmates(self, figure: Int) -> [Size] {
+  claim every mate in result { mate < @figures.size and mate != figure }
+
+  @feats.filter(feat => feat.was_by(figure)).map(feat => feat.partner_of(figure))
+}
+
+pub spec fn Beach.are_names_of(self, names: [Text], figures: [Size]) -> Bool {
+  names.size == figures.size
+    and every place, figure in figures { @figures.get(figure)?.name == names[place] }
+}
+
 // Names a figure's partner in each task that it has finished.
 pub fn Beach.past_partners(self, index: Size) -> List<Text> {
+  claim @are_names_of(result, @workmates(index))
+
   var partners = List<Text>()
   for feat in @feats {
     if feat.first == index { partners.push(@figures[feat.second].name) }

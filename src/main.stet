@@ -6,6 +6,7 @@ import tasks
 import server/listener
 import server/saved_state
 import ./archive { database }
+import ./fairness
 import ./moon
 import ./shore { Shared }
 import ./talk

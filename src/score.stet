@@ -21,6 +21,10 @@ pub data Score {
   guessed_wrong: List<Text>,
 }
 
+pub spec fn is_person_in(revealed: Ebb, name: Text) -> Bool {
+  any figure in revealed.figures { figure.name == name and figure.truth is :person }
+}
+
 pub fn Score.new(revealed: Ebb, player: Unmasked, guesses: Map<Text, Guess>) -> Score {
   // **Tasks.** A task pays if the partner was a person, and never otherwise.
   claim every name: Text {
@@ -33,6 +37,17 @@ pub fn Score.new(revealed: Ebb, player: Unmasked, guesses: Map<Text, Guess>) -> 
   claim if result.real_partners.is_empty() and guesses.is_empty() {
     result.points() <= player.stacked
   }
+
+  // Every task counts once, one way or the other, even several with the same partner.
+  claim result.real_partners == player.partners.filter(name => is_person_in(revealed, name))
+  claim result.false_partners == player.partners.filter(name => not is_person_in(revealed, name))
+
+  // **Guesses.** So does every guess. It's right if it trusts a person or doubts a copy.
+  claim result.guessed_right
+    == guesses.keys().filter(name => (guesses.get(name) == :trust) == is_person_in(revealed, name))
+  claim result.guessed_wrong
+    == guesses.keys().filter(name => (guesses.get(name) == :trust) != is_person_in(revealed, name))
+  claim result.stacked == player.stacked
 
   guessed = guesses.keys()
   Score {
@@ -49,6 +64,12 @@ fn right_guess(revealed: Ebb, name: Str) -> Guess {
 }
 
 pub fn Score.points(self) -> Int {
+  claim result
+    == @stacked
+      + 10 * @real_partners.size
+      + 3 * @guessed_right.size
+      - 5 * (@false_partners.size + @guessed_wrong.size)
+
   @stacked * per_shell
     + @real_partners.size * per_task_with_person
     + @false_partners.size * per_task_with_copy

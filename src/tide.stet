@@ -177,6 +177,13 @@ pub fn Tide.ebb(take self, number: Int) -> (Ebb, List<Recording>) {
     (figure.truth is :person) == @people().has(index)
   }
 
+  // **Tasks.** Each figure is credited with its shells, and its partner in each task that it
+  // finished.
+  claim every index, figure in result.0.figures {
+    figure.stacked == @beach.figures[index].stacked
+      and @beach.are_names_of(figure.partners, @beach.workmates(index))
+  }
+
   var figures = List<Unmasked>(), recordings = List<Recording>()
   for index, figure in @beach.figures {
     figures.push(Unmasked {
