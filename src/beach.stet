@@ -130,8 +130,46 @@ spec fn is_refused_fairly(after: Figure, turn: Int, before: Beach, attempts: [Ac
   }
 }
 
+// A figure's shells and its hold follow from what it's seen to do. `work` is the most that may have
+// been added to its count of shared beats.
+spec fn has_true_hands(before: Figure, after: Figure, work: Int) -> Bool {
+  after.stacked == before.stacked + Int(after.did is :stack)
+    and after.shells == before.shells + Int(after.did is :gather) - Int(after.did is :stack)
+    and if after.did is :take_hold(task) {
+      after.grip is some(grip)
+        and grip.task == task
+        and is_in_reach(after.at, grip.site)
+        and 0 <= grip.beats_shared <= work
+    } else if before.grip is some(kept) and not kept.is_done and after.did is not :step(_) {
+      after.grip is some(grip)
+        and grip.task == kept.task
+        and grip.site == kept.site
+        and grip.beats_shared <= max(kept.beats_shared, 0) + work
+    } else {
+      after.grip is none
+    }
+}
+
+// Both have hold of the same thing, and each has had a partner there for five beats in a row.
+spec fn is_earned(feat: Feat, figures: [Figure]) -> Bool {
+  figures.get(feat.first)?.grip is some(first)
+    and figures.get(feat.second)?.grip is some(second)
+    and first.site == second.site
+    and first.beats_shared >= 5
+    and second.beats_shared >= 5
+    and first.is_done
+    and second.is_done
+}
+
+spec fn has_company(index: Int, site: Spot, figures: [Figure]) -> Bool {
+  any other, figure in figures { other != index and figure.grip?.site == site }
+}
+
 pub fn Beach.new(stretches: Stretches, previous_names: [Text], seed: u64) -> Beach {
-  claim result.figures.size == stretches * 8
+  claim result.figures.size == stretches * 8 and result.feats.is_empty()
+  claim every figure in result.figures {
+    figure.grip is none and figure.shells == 0 and figure.stacked == 0
+  }
 
   // **Names.** Nobody has a name from the tide before.
   claim every figure in result.figures { not previous_names.has(figure.name) }
@@ -174,9 +212,44 @@ pub fn Beach.advance(edit self, attempts: [Action]) {
   // Nor is a shell, a cairn or a hold refused, unless someone else may have got there first.
   claim every index, figure in @figures { is_refused_fairly(figure, index, old self, attempts) }
 
+  // **Tasks.** A hold counts at most one beat at a time, and starts again whenever it's alone.
+  claim every index, figure in @figures { has_true_hands((old @figures)[index], figure, 1) }
+  claim every index, figure in @figures {
+    if figure.grip is some(grip) and grip.beats_shared > 0 {
+      has_company(index, grip.site, @figures)
+    }
+  }
+
+  // No finished task is forgotten, and each new one was earned.
+  claim (old @feats).is_prefix_of(@feats)
+  claim every feat in @feats[(old @feats).size..] { is_earned(feat, @figures) }
+
   @beat += 1
   @take_turns(attempts)
-  for index in 0..@figures.size { @heave(index) }
+  spec acted = @figures
+  for turn in 0..@figures.size {
+    invariant @figures.size == acted.size
+    invariant every index, figure in @figures {
+      figure.grip?.site == acted[index].grip?.site
+        and figure == Figure { ..acted[index], grip: figure.grip }
+    }
+
+    invariant every index in turn..@figures.size { @figures[index] == acted[index] }
+    invariant every index in 0..turn { has_true_hands((old @figures)[index], @figures[index], 1) }
+    invariant every index in 0..turn {
+      if @figures[index].grip is some(grip) and grip.beats_shared > 0 {
+        has_company(index, grip.site, acted)
+      }
+    }
+
+    invariant (old @feats).is_prefix_of(@feats)
+    invariant every feat in @feats[(old @feats).size..] {
+      feat.second < turn and is_earned(feat, @figures)
+    }
+
+    @heave(turn)
+  }
+
   @ground.wash(@beat)
 }
 
@@ -189,7 +262,10 @@ fn Beach.take_turns(edit self, attempts: [Action]) {
 
   claim every index, figure in @figures { is_refused_fairly(figure, index, old self, attempts) }
 
+  claim every index, figure in @figures { has_true_hands((old @figures)[index], figure, 0) }
+
   for turn, action in attempts {
+    invariant every index in 0..turn { has_true_hands((old @figures)[index], @figures[index], 0) }
     invariant @figures.size == attempts.size and @ground.stretches == old @ground.stretches
     invariant every index in turn..@figures.size { @figures[index] == (old @figures)[index] }
     invariant every index in 0..turn {
@@ -228,7 +304,7 @@ fn Beach.heave(edit self, index: Size) {
       and @figures[other].grip is some(theirs)
       and min(grip.beats_shared, theirs.beats_shared) >= beats_per_task {
     grip.is_done = true
-    @figures[other].grip = grip
+    @figures[other].grip = Grip { ..theirs, is_done: true }
     @ground.finish(grip.task, grip.site)
     @feats.push(Feat { task: grip.task, first: other, second: index })
   }
@@ -271,7 +347,7 @@ pub fn Beach.past_partners(self, index: Size) -> List<Text> {
 
 fn Figure.attempt(edit self, action: Action, edit ground: Ground, held: [Spot]) {
   claim ground.stretches == old ground.stretches
-  claim has_obeyed(old self, self, action, ground.stretches)
+  claim has_obeyed(old self, self, action, ground.stretches) and has_true_hands(old self, self, 0)
   claim if needs_hands(action) {
     (@refusal is none) == any spot: Spot {
       can_handle(old self, action, old ground, spot, held.count_of(spot))
