@@ -3,7 +3,7 @@
 import shared_state
 import tasks
 import ./archive { database }
-import ./shore { Shared, VisitorId }
+import ./shore { Party, Shared, Shore }
 import ./tide { Luck, Tide }
 
 // Beats fall at fixed times. If each began when the last one's work was done, the copies' searches
@@ -33,7 +33,30 @@ pub fn run(beat: Duration) {
 }
 
 // Returns the names that were used, or none if the server is shutting down.
-fn play_tide(number: Int, party: [VisitorId], previous_names: [Text], pulse: Pulse) -> List<Text>? {
+fn play_tide(number: Int, party: Party, previous_names: [Text], pulse: Pulse) -> List<Text>? {
+  // **Seats.** The tide and the shore are always given the same party, and each other's latest
+  // word.
+  claim before Tide.new(people, previous, _, _) {
+    people == party.size and previous == previous_names
+  }
+
+  claim before Shore.flood(_, _, _, seated, views) {
+    seated == party and last Tide.views returned latest and latest == views
+  }
+
+  claim before Shore.take_choices(_, seated) { seated == party }
+  claim before Tide.advance(_, choices) {
+    last Shore.take_choices returned latest and latest == choices
+  }
+
+  claim before Shore.show(_, _, seated, views, _) {
+    seated == party and last Tide.views returned latest and latest == views
+  }
+
+  claim before Shore.ebb(_, _, seated, ebb) {
+    seated == party and last Tide.ebb returned (revealed, _) and revealed == ebb.value
+  }
+
   luck = Luck { scenery: new_seed(), secrets: new_seed() }
   var tide = Tide(party.size, previous_names, database.state().memory(), luck)
   first_views = tide.views()

@@ -24,6 +24,31 @@ pub type Shore {
   visitors: Table<VisitorId, Visitor> = Table(),
   arrivals: Int = 0,
 }
+  claim every id: VisitorId {
+    if @visitors.has(id) { Int(id) <= @arrivals }
+  }
+
+// Those who play a tide, in the order of their seats.
+pub type Party = List<VisitorId>
+  where every later in 0..it.size {
+    every earlier in 0..later { it[earlier] != it[later] }
+  }
+
+// What the tide can tell a party. There's a view for each seat.
+type News =
+  | flood(number: Int, views: [View])
+  | beat(views: [View], warning: Text?)
+  | ebb(Frozen<Ebb>)
+  | called_off
+  | notice(Text)
+
+pub spec fn Shore.visitor(self, id: VisitorId) -> Visitor? { @visitors.get(id) }
+
+spec fn only_affects(before: Shore, after: Shore, ids: [VisitorId]) -> Bool {
+  after.beat == before.beat and every id: VisitorId {
+    ids.has(id) or identical(after.visitor(id), before.visitor(id))
+  }
+}
 
 fn Shore.visit_tables(edit self, edit tables: shared_state.Visitor) { @visitors.visit(edit tables) }
 
@@ -34,30 +59,45 @@ pub fn new(beat: Duration) -> SharedState<Shore> {
 // What a visitor's connection waits on for more output.
 pub fn output_for(id: VisitorId) -> tasks.Notify { output_added.derive(Int(id)) }
 
-fn Shore.in_words(self, beats: Int) -> Text {
-  (@beat * beats).seconds().with_noun("second", "seconds")
+fn in_words(time: Duration) -> Text { time.seconds().with_noun("second", "seconds") }
+
+fn forecast(beat: Duration, beats_to_flood: Int) -> Text {
+  "The next tide is due in {in_words(beat * beats_to_flood)}."
 }
 
-fn Shore.forecast(self) -> Text { "The next tide is due in {@in_words(@beats_to_flood)}." }
+fn warning(beat: Duration, beats_left: Int) -> Text? {
+  if beats_left != warning_beats { return none }
+  "The tide is turning. It ebbs in {in_words(beat * beats_left)}."
+}
 
 // ## For connections
 
 pub fn Shore.arrive(edit self) -> VisitorId {
+  claim (old self).visitor(result) is none and only_affects(old self, self, [result])
+
   @arrivals += 1
   id = VisitorId(@arrivals)
   var visitor = Visitor()
-  visitor.tell(@forecast())
+  visitor.tell(forecast(@beat, @beats_to_flood))
   @visitors.put(id, visitor)
   id
 }
 
 pub fn Shore.leave(edit self, id: VisitorId) { @visitors.remove(id) }
 
-pub fn Shore.obey(edit self, id: VisitorId, line: Str) { @visitors.at_to_edit(id).obey(line) }
+pub fn Shore.obey(edit self, id: VisitorId, line: Str) {
+  // **Seats.** A line is obeyed by the visitor who typed it, from what that visitor knows.
+  claim only_affects(old self, self, [id])
+  claim (old self).visitor(id) is some(was) and identical(@visitor(id), some(after_line(was, line)))
+
+  @visitors.at_to_edit(id).obey(line)
+}
 
 pub fn Shore.has_output(self, id: VisitorId) -> Bool { @visitors.at(id).has_output() }
 
 pub fn Shore.take_outbox(edit self, id: VisitorId) -> Outbox {
+  claim result == (old self).visitor(id)?.unsent() and only_affects(old self, self, [id])
+
   @visitors.at_to_edit(id).take_outbox()
 }
 
@@ -65,19 +105,42 @@ pub fn Shore.take_outbox(edit self, id: VisitorId) -> Outbox {
 
 // Lets a beat of low water pass. If the tide is due, it returns the party that will play it, which
 // may be empty. A tide that waited for someone would tell them that they're alone.
-pub fn Shore.count_down(edit self) -> List<VisitorId>? {
+pub fn Shore.count_down(edit self) -> Party? {
+  claim if result is some(party) {
+    every id: VisitorId { party.has(id) == (@visitor(id) is not none) }
+  }
+
   @beats_to_flood -= 1
   if @beats_to_flood > 0 { none } else { @visitors.keys() }
 }
 
-pub fn Shore.flood(edit self, edit tx: Tx, number: Int, party: [VisitorId], views: [View]) {
+pub fn Shore.flood(edit self, edit tx: Tx, number: Int, party: Party, views: [View]) {
+  claim was_announced(old self, self, party, :flood(number, views))
+  claim sees_by_seat(self, party, views)
+
   @beats_to_flood = beats_per_tide + ebb_beats
-  @for_each(edit tx, party, (person, visitor) => visitor.flood(number, views[person]))
+  @announce(edit tx, party, :flood(number, views))
 }
 
 // A choice is none for someone who has left.
-pub fn Shore.take_choices(edit self, party: [VisitorId]) -> List<Action?> {
-  party.map(id => @take_choice(id))
+pub fn Shore.take_choices(edit self, party: Party) -> List<Action?> {
+  // **Seats.** The choice for a seat is the next in its own visitor's plan.
+  claim result.size == party.size and only_affects(old self, self, party)
+  claim every seat, id in party {
+    has_given(result[seat], (old self).visitor(id), @visitor(id))
+  }
+
+  var choices = List<Action?>()
+  for turn, id in party {
+    invariant choices.size == turn and only_affects(old self, self, party[..turn])
+    invariant every seat in 0..turn {
+      has_given(choices[seat], (old self).visitor(party[seat]), @visitor(party[seat]))
+    }
+
+    choices.push(@take_choice(id))
+  }
+
+  choices
 }
 
 fn Shore.take_choice(edit self, id: VisitorId) -> Action? {
@@ -85,37 +148,94 @@ fn Shore.take_choice(edit self, id: VisitorId) -> Action? {
   visitor.take_choice()
 }
 
-pub fn Shore.show(edit self, edit tx: Tx, party: [VisitorId], views: [View], beats_left: Int) {
+pub fn Shore.show(edit self, edit tx: Tx, party: Party, views: [View], beats_left: Int) {
+  claim was_announced(old self, self, party, :beat(views, warning(@beat, beats_left)))
+  claim sees_by_seat(self, party, views)
+
   @beats_to_flood = beats_left + ebb_beats
-  @for_each(edit tx, party, (person, visitor) => visitor.show(views[person]))
-  if beats_left == warning_beats {
-    warning = "The tide is turning. It ebbs in {@in_words(beats_left)}."
-    @for_each(edit tx, party, (_, visitor) => visitor.tell(warning))
-  }
+  @announce(edit tx, party, :beat(views, warning(@beat, beats_left)))
 }
 
-pub fn Shore.ebb(edit self, edit tx: Tx, party: [VisitorId], revealed: Frozen<Ebb>) {
-  @for_each(edit tx, party, (_, visitor) => visitor.ebb(revealed))
+pub fn Shore.ebb(edit self, edit tx: Tx, party: Party, revealed: Frozen<Ebb>) {
+  @announce(edit tx, party, :ebb(revealed))
   @begin_low_water(edit tx)
 }
 
 // Ends a tide that a fault has stopped.
-pub fn Shore.call_off(edit self, edit tx: Tx, party: [VisitorId]) {
-  @for_each(edit tx, party, (_, visitor) => visitor.call_off())
+pub fn Shore.call_off(edit self, edit tx: Tx, party: Party) {
+  @announce(edit tx, party, :called_off)
   @begin_low_water(edit tx)
 }
 
 fn Shore.begin_low_water(edit self, edit tx: Tx) {
   @beats_to_flood = ebb_beats
-  forecast = @forecast()
-  @for_each(edit tx, @visitors.keys(), (_, visitor) => visitor.tell(forecast))
+  @announce(edit tx, @visitors.keys(), :notice(forecast(@beat, @beats_to_flood)))
 }
 
-// Calls `visit` for those of the party who are still here, and wakes their connections.
-fn Shore.for_each(edit self, edit tx: Tx, party: [VisitorId], visit: fn(Size, edit Visitor)) {
-  for person, id in party {
+// Tells those of the party who are still here, and wakes their connections.
+fn Shore.announce(edit self, edit tx: Tx, party: Party, news: News) {
+  claim was_announced(old self, self, party, news)
+
+  for turn, id in party {
+    invariant was_announced(old self, self, party[..turn], news)
+
     edit visitor = @visitors.get_to_edit(id) else continue
-    visit(person, edit visitor)
+    hear(edit visitor, turn, news)
     tx.wake_all(output_for(id))
+  }
+}
+
+fn hear(edit visitor: Visitor, seat: Size, news: News) {
+  match news {
+    :flood(number, views) => visitor.flood(number, views[seat])
+    :beat(views, notice) => {
+      visitor.show(views[seat])
+      if notice is some(text) { visitor.tell(text) }
+    }
+    :ebb(revealed) => visitor.ebb(revealed)
+    :called_off => visitor.call_off()
+    :notice(text) => visitor.tell(text)
+  }
+}
+
+// ## For claims, which can't call a method that edits
+
+fn after_line(take visitor: Visitor, line: Str) -> Visitor {
+  visitor.obey(line)
+  visitor
+}
+
+fn after_choice(take visitor: Visitor) -> Visitor? {
+  _ = visitor.take_choice()
+  visitor
+}
+
+fn after_news(take visitor: Visitor, seat: Int, news: News) -> Visitor? {
+  hear(edit visitor, seat, news)
+  visitor
+}
+
+spec fn has_given(choice: Action?, before: Visitor?, after: Visitor?) -> Bool {
+  was = before else return choice is none and after is none
+  choice == (was.plan().first() else :rest)
+    and after is not none
+    and identical(after, after_choice(was))
+}
+
+// Each of these visitors who is still here has heard it from their own seat, and nobody else has.
+spec fn was_announced(before: Shore, after: Shore, party: [VisitorId], news: News) -> Bool {
+  only_affects(before, after, party) and every seat, id in party {
+    if before.visitor(id) is some(was) {
+      after.visitor(id) is not none and identical(after.visitor(id), after_news(was, seat, news))
+    } else {
+      after.visitor(id) is none
+    }
+  }
+}
+
+// **Seats.** Each visitor's screen is drawn from the view for their own seat.
+spec fn sees_by_seat(shore: Shore, party: [VisitorId], views: [View]) -> Bool {
+  every seat, id in party {
+    if shore.visitor(id) is some(visitor) { seat < views.size and visitor.seen() == views[seat] }
   }
 }

@@ -3,7 +3,7 @@ import net
 import shared_state
 import tasks
 import server/listener
-import ./shore { Shared, VisitorId }
+import ./shore { Shared, Shore, VisitorId }
 import ./tide
 
 const max_line_size = 1_024
@@ -24,6 +24,13 @@ unique type Stay { id: VisitorId } cleanup leave(id)
 fn leave(id: VisitorId) { shared_state.change(Shared, (state, _) => state.leave(id)) }
 
 pub fn handle_connection(edit connection: listener.Connection) {
+  // **Seats.** A connection only types for its own visitor, and is only sent that visitor's outbox.
+  claim before Shore.obey(_, id, _) { last Shore.arrive returned mine and mine == id }
+  claim before Shore.take_outbox(_, id) { last Shore.arrive returned mine and mine == id }
+  claim before listener.Connection.send(_, bytes) {
+    last Shore.take_outbox returned outbox and outbox.text.bytes == bytes
+  }
+
   stay = Stay { id: shared_state.change(Shared, (state, _) => state.arrive()) }
   loop {
     outbox = shared_state.change(Shared, (state, _) => state.take_outbox(stay.id))

@@ -43,6 +43,15 @@ pub type Visitor {
   visits: List<Origin> = [],  // so that they can be told when a copy has borrowed from them
 }
 
+// The view that their screen is drawn from, if they're on the beach.
+pub spec fn Visitor.seen(self) -> View? { @outing?.seen }
+
+pub spec fn Visitor.unsent(self) -> Outbox { @outbox }
+
+pub spec fn Visitor.plan(self) -> [Action] {
+  if @outing is some(outing) { outing.plan } else { [] }
+}
+
 pub fn Visitor.new() -> Visitor {
   var visitor = Visitor {}
   visitor.tell(welcome)
@@ -65,6 +74,15 @@ pub fn Visitor.take_outbox(edit self) -> Outbox { replace(edit @outbox, Outbox {
 // ## Commands
 
 pub fn Visitor.obey(edit self, line: Str) {
+  // **Seats.** What I type on the beach is added to my plan, if a tide has time for it.
+  claim @seen() == (old self).seen()
+  spec planned = (old self).plan()
+  claim @plan() == match commands.parse(line) {
+    some(:act(more)) if @seen() is not none and planned.size + more.size <= 80 => planned + more
+    some(:stop) => []
+    else => planned
+  }
+
   command = commands.parse(line) else return @tell("The wind takes your words. Type help.")
   match command {
     :act(plan) => @on_the_beach(outing => outing.extend_plan(plan))
@@ -127,11 +145,20 @@ fn Outing.acquaintances(self) -> Text {
 // ## The tide
 
 pub fn Visitor.flood(edit self, number: Int, seen: View) {
+  claim @seen() == seen and @plan().is_empty()
+
   @tell("\nTIDE {number} comes in. Your name is {seen.me.name}.\n{narration.picture(seen)}")
   @outing = Outing { seen, met: seen.others.map(other => other.name) }
 }
 
 pub fn Visitor.take_choice(edit self) -> Action {
+  spec planned = (old self).plan()
+  claim if planned.is_empty() {
+    result is :rest and @plan().is_empty()
+  } else {
+    planned == [result] + @plan()
+  }
+
   edit outing = @outing else panic("only those on the beach are asked")
   outing.has_plan_ended = outing.plan.size == 1
   if outing.plan.is_empty() { :rest } else { outing.plan.remove(0) }
@@ -139,6 +166,9 @@ pub fn Visitor.take_choice(edit self) -> Action {
 
 // Tells what happened in a beat, and draws the map if a plan has just ended.
 pub fn Visitor.show(edit self, seen: View) {
+  claim @seen() == seen
+  claim @plan() == if seen.me.refusal is none { (old self).plan() } else { [] }
+
   edit outing = @outing else panic("only those on the beach are shown it")
   news = narration.news(outing.seen, seen)
   outing.seen = seen
@@ -155,6 +185,12 @@ pub fn Visitor.show(edit self, seen: View) {
 }
 
 pub fn Visitor.ebb(edit self, revealed: Frozen<Ebb>) {
+  // **Seats.** I get the score of the figure that I was seeing by.
+  claim old @outing is some(ended) and any figure in revealed.figures {
+    figure.name == ended.seen.me.name
+      and @points == old @points + Score(revealed.value, figure, ended.guesses).points()
+  }
+
   outing = @outing.take() else panic("only those on the beach see its ebb")
   name = outing.seen.me.name
   @tell("\n{revealed.value.who_was_who(name, outing.met, @visits)}")
