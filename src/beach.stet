@@ -253,6 +253,12 @@ pub fn Beach.advance(edit self, attempts: [Action]) {
   @ground.wash(@beat)
 }
 
+// For claims, which can't call a method that edits.
+pub fn Beach.after_beat(take self, attempts: [Action]) -> Beach {
+  @advance(attempts)
+  self
+}
+
 fn Beach.take_turns(edit self, attempts: [Action]) {
   require attempts.size == @figures.size
   claim @figures.size == attempts.size and @ground.stretches == old @ground.stretches

@@ -11,6 +11,7 @@ pub fn only_real_partners_pay(
   guesses: Map<Text, Guess>,
 ) -> ProofOnly<Bool> {
   require figure < tide.beach.figures.size
+  proved require tide.beats_left == 0
   claim result
 
   spec people = tide.people()

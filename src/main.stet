@@ -8,8 +8,20 @@ import server/saved_state
 import ./archive { database }
 import ./fairness
 import ./moon
-import ./shore { Shared }
+import ./secrecy
+import ./shore { Shared, Shore }
 import ./talk
+import ./visitor { Visitor }
+
+// **Secrecy.** A player is only told anything in these ways, each of which secrecy.stet covers.
+claim never uses Visitor.tell except [
+  Shore.arrive,
+  Shore.obey,
+  Shore.flood,
+  Shore.show,
+  Shore.ebb,
+  Shore.call_off,
+]
 
 type Beat = Duration where 1ms <= it <= 1m
 

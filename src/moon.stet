@@ -40,8 +40,8 @@ fn play_tide(number: Int, party: Party, previous_names: [Text], pulse: Pulse) ->
     people == party.size and previous == previous_names
   }
 
-  claim before Shore.flood(_, _, _, seated, views) {
-    seated == party and last Tide.views returned latest and latest == views
+  claim before Shore.flood(_, _, announced, seated, views) {
+    announced == number and seated == party and last Tide.views returned latest and latest == views
   }
 
   claim before Shore.take_choices(_, seated) { seated == party }
@@ -49,8 +49,11 @@ fn play_tide(number: Int, party: Party, previous_names: [Text], pulse: Pulse) ->
     last Shore.take_choices returned latest and latest == choices
   }
 
-  claim before Shore.show(_, _, seated, views, _) {
-    seated == party and last Tide.views returned latest and latest == views
+  claim before Shore.show(_, _, seated, views, beats_left) {
+    seated == party
+      and last Tide.views(viewed) returned latest
+      and latest == views
+      and viewed.beats_left == beats_left
   }
 
   claim before Shore.ebb(_, _, seated, ebb) {

@@ -19,8 +19,8 @@ pub shared port Shared = SharedState<Shore>
 pub type VisitorId = distinct Int
 
 pub type Shore {
-  beat: Duration,
-  beats_to_flood: Int = gathering_beats,
+  pub readonly beat: Duration,
+  pub readonly beats_to_flood: Int = gathering_beats,
   visitors: Table<VisitorId, Visitor> = Table(),
   arrivals: Int = 0,
 }
@@ -40,7 +40,6 @@ type News =
   | beat(views: [View], warning: Text?)
   | ebb(Frozen<Ebb>)
   | called_off
-  | notice(Text)
 
 pub spec fn Shore.visitor(self, id: VisitorId) -> Visitor? { @visitors.get(id) }
 
@@ -157,19 +156,39 @@ pub fn Shore.show(edit self, edit tx: Tx, party: Party, views: [View], beats_lef
 }
 
 pub fn Shore.ebb(edit self, edit tx: Tx, party: Party, revealed: Frozen<Ebb>) {
+  claim has_begun_low_water(old self, self, party)
+
   @announce(edit tx, party, :ebb(revealed))
   @begin_low_water(edit tx)
 }
 
 // Ends a tide that a fault has stopped.
 pub fn Shore.call_off(edit self, edit tx: Tx, party: Party) {
+  claim has_begun_low_water(old self, self, party)
+
   @announce(edit tx, party, :called_off)
   @begin_low_water(edit tx)
 }
 
 fn Shore.begin_low_water(edit self, edit tx: Tx) {
+  claim has_begun_low_water(old self, self, [])
+
   @beats_to_flood = ebb_beats
-  @announce(edit tx, @visitors.keys(), :notice(forecast(@beat, @beats_to_flood)))
+  notice = forecast(@beat, ebb_beats)
+  everyone: Party = @visitors.keys()
+  prove notice == forecast(@beat, ebb_beats)
+  prove every id: VisitorId { everyone.has(id) == (@visitor(id) is not none) }
+  for turn, id in everyone {
+    invariant @beat == old @beat and @beats_to_flood == ebb_beats
+    invariant every index in 0..turn {
+      has_heard(notice, (old self).visitor(everyone[index]), @visitor(everyone[index]))
+    }
+
+    invariant only_affects(old self, self, everyone[..turn])
+
+    @visitors.at_to_edit(id).tell(notice)
+    tx.wake_all(output_for(id))
+  }
 }
 
 // Tells those of the party who are still here, and wakes their connections.
@@ -194,7 +213,6 @@ fn hear(edit visitor: Visitor, seat: Size, news: News) {
     }
     :ebb(revealed) => visitor.ebb(revealed)
     :called_off => visitor.call_off()
-    :notice(text) => visitor.tell(text)
   }
 }
 
@@ -213,6 +231,19 @@ fn after_choice(take visitor: Visitor) -> Visitor? {
 fn after_news(take visitor: Visitor, seat: Int, news: News) -> Visitor? {
   hear(edit visitor, seat, news)
   visitor
+}
+
+spec fn has_heard(notice: Str, before: Visitor?, after: Visitor?) -> Bool {
+  was = before else return after is none
+  after is some(now) and now.was_told(was, notice)
+}
+
+// Those who weren't in the party are told the forecast, and nothing else.
+spec fn has_begun_low_water(before: Shore, after: Shore, party: [VisitorId]) -> Bool {
+  after.beat == before.beat and after.beats_to_flood == ebb_beats and every id: VisitorId {
+    party.has(id)
+      or has_heard(forecast(after.beat, ebb_beats), before.visitor(id), after.visitor(id))
+  }
 }
 
 spec fn has_given(choice: Action?, before: Visitor?, after: Visitor?) -> Bool {

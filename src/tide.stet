@@ -29,6 +29,8 @@ pub unique type Tide {
   memory: Memory,
   minds: List<Mind>,  // for each figure
   seats: List<Size>,  // each person's figure
+  // by each figure, in the latest beat
+  pub readonly tried: ProofOnly<List<Action>> = proof_only([]),
 }
   claim @minds.size == @beach.figures.size
 
@@ -99,28 +101,27 @@ pub fn Tide.advance(edit self, choices: [Action?]) {
   require choices.size == @seats.size and @beats_left > 0
 
   // **Copies.** What each copy tries was done at a recorded moment, which is added to its trail.
-  claim @memory == old @memory and @minds.size == (old @minds).size
-  claim every index, figure in @beach.figures {
-    any action: Action {
-      has_chosen(action, (old @minds)[index], @minds[index], @memory)
-        and beach.has_obeyed((old @beach).figures[index], figure, action, @beach.ground.stretches)
-    }
+  claim @memory == old @memory and @minds.size == (old @minds).size and @tried.size == @minds.size
+  claim every index, action in @tried {
+    has_chosen(action, (old @minds)[index], @minds[index], @memory)
+      and beach.has_obeyed(
+        (old @beach).figures[index],
+        @beach.figures[index],
+        action,
+        @beach.ground.stretches,
+      )
   }
 
   // **Seats.** The choice for a seat is what that seat's figure tries.
-  claim every seat, index in @people() {
-    beach.has_obeyed(
-      (old @beach).figures[index],
-      @beach.figures[index],
-      choices[seat] else :rest,
-      @beach.ground.stretches,
-    )
-  }
+  claim every seat, figure in @people() { @tried[figure] == (choices[seat] else :rest) }
 
   // **Movement.** The limit is the same for people and copies.
   claim every index, figure in @beach.figures {
     beach.is_within_a_step((old @beach).figures[index].at, figure.at)
   }
+
+  // **Secrecy.** The beach goes by what was tried, and not by who tried it.
+  claim identical(@beach, (old @beach).after_beat(@tried)) and @beats_left == old @beats_left - 1
 
   var attempts = List<Action>()
   for figure in 0..@minds.size {
@@ -130,6 +131,7 @@ pub fn Tide.advance(edit self, choices: [Action?]) {
   }
 
   @beach.advance(attempts)
+  @tried = proof_only(attempts)
   @beats_left -= 1
   for figure in @seats {
     invariant every index, mind in @minds {
@@ -166,6 +168,9 @@ spec fn is_true_of(truth: Truth, mind: Mind, memory: Memory) -> Bool {
 // This is the only way to learn who was who, and it uses the tide up. It also returns the people's
 // recordings. Copies aren't recorded.
 pub fn Tide.ebb(take self, number: Int) -> (Ebb, List<Recording>) {
+  // **Secrecy.** No code can ask before the last beat.
+  proved require @beats_left == 0
+
   // **The ebb.** It tells the truth about everyone.
   claim result.0.figures.size == @minds.size
   claim every index, figure in result.0.figures {

@@ -21,6 +21,7 @@ const welcome = """
   Type help for the commands.
   """
 
+const cut_off = "You fell too far behind."
 const still_waiting = "You are up on the dunes, waiting for the tide."
 
 // If `is_last` is set, the connection ends after this text.
@@ -60,10 +61,21 @@ pub fn Visitor.new() -> Visitor {
 
 // ## Output
 
+// Only the outbox has changed, by this message or by being cut off.
+pub spec fn Visitor.was_told(self, before: Visitor, message: [u8]) -> Bool {
+  if before.outbox.is_last { return identical(self, before) }
+  identical(self, Visitor { ..before, outbox: @outbox })
+    and @outbox.is_last == (before.outbox.text.size + message.size > max_outbox_size)
+    and @outbox.text.bytes
+      == before.outbox.text.bytes + (if @outbox.is_last { cut_off.bytes } else { message }) + ['\n']
+}
+
 pub fn Visitor.tell(edit self, message: Str) {
+  claim @was_told(old self, message)
+
   if @outbox.is_last { return }
   @outbox.is_last = @outbox.text.size + message.size > max_outbox_size
-  @outbox.text.add(if @outbox.is_last { "You fell too far behind." } else { message })
+  @outbox.text.add(if @outbox.is_last { cut_off } else { message })
   @outbox.text.push('\n')
 }
 
