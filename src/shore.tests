@@ -1,60 +1,102 @@
-import random
+import random { Rng }
+import ./memory { Memory }
 import ./sand { Spot }
 import ./staging { memory_of_only, seeded, stage }
 import ./tide { Luck, Tide }
 
-// What the first of the party was sent before the ebb, and what each figure tried on each beat.
-type Game { transcript: Text, attempts: Map<Text, List<Action>> }
+// What each figure tries on each beat, by its name.
+type Script = Map<Text, List<Action>>
 
-// The first of the party types a line each beat. The rest play from `script`, by their names.
-fn play(
-  people: tide.Headcount,
-  luck: Luck,
-  lines: [Text],
-  script: Map<Text, List<Action>>,
-) -> Game {
-  var shore = Shore { beat: 1s }, tx = Tx.for_test()
-  party = List.filled_by(people, _ => shore.arrive())
-  var current = Tide(people, [], seeded(), luck)
-  shore.flood(edit tx, 1, party, current.views())
+// A shore as I find it. If there's a script, the other people act it out, and others come and go.
+type Game {
+  shore: Shore,
+  me: VisitorId,
+  script: Script?,
+  transcript: Text = "",  // all that I was sent, but for the ebbs
+  tried: Script = Map(),
+  names: List<Text> = [],
+}
 
-  for beat, line in lines {
-    // They type a beat at a time, since one refused action would end a longer plan.
-    for seat, seen in current.views() {
-      if script.get(seen.me.name) is some(part) { shore.obey(party[seat], part[beat].word()) }
-    }
+fn play(people: tide.Headcount, seed: Int, memory: Memory, script: Script?) -> Game {
+  var shore = Shore { beat: 1s }, rng = random.new(seed)
+  if script is not none { shore.leave(shore.arrive()) }
+  me = shore.arrive()
 
-    for probe in [line, "look", "who"] { shore.obey(party[0], probe) }
-    for figure in current.beach.figures {
-      for probe in ["trust", "doubt", "trace"] { shore.obey(party[0], "{probe} {figure.name}") }
-    }
+  var game = Game { shore, me, script }
+  for number in 1..=2 { game.play_tide(number, people, memory, edit rng) }
+  game
+}
 
-    current.advance(shore.take_choices(party))
-    shore.show(edit tx, party, current.views(), current.beats_left)
+fn Game.play_tide(edit self, number: Int, people: tide.Headcount, memory: Memory, edit rng: Rng) {
+  var tx = Tx.for_test()
+  party: Party = [@me] + List.filled_by(people - 1, _ => @shore.arrive())
+  while @shore.count_down() is none { @shore.obey(@me, "look") }
+
+  var current = Tide(people, @names, memory, Luck { scenery: rng.next(), secrets: rng.next() })
+  @names = current.beach.figures.map(figure => figure.name)
+  @shore.flood(edit tx, number, party, current.views())
+  for beat in 0..beats_per_tide {
+    @bustle(beat, party, current.views())
+    @probe(actions.all[rng.below(actions.all.size)])
+    current.advance(@shore.take_choices(party))
+    @shore.show(edit tx, party, current.views(), current.beats_left)
   }
 
-  var attempts = Map<Text, List<Action>>()
-  for figure in current.ebb(1).0.figures {
-    if figure.truth is :mimic(borrowings) {
-      attempts[figure.name] = borrowings.map(loan => loan.fragment.action)
+  @probe(:rest)
+  (revealed, _) = current.ebb(number)
+  expect revealed.figures.count(figure => figure.truth is :person) == people
+  for figure in revealed.figures {
+    @tried[figure.name] = match figure.truth {
+      :mimic(borrowings) => borrowings.map(loan => loan.fragment.action)
+      :person => List.filled(beats_per_tide, Action.rest)
     }
   }
 
-  outbox = shore.take_outbox(party[0])
+  @shore.ebb(edit tx, party, Frozen.of(revealed))
+  expect @shore.take_outbox(@me).text.starts_with("\nTHE EBB")
+}
+
+// I type an action, and then everything that gets a reply.
+fn Game.probe(edit self, action: Action) {
+  for line in ["stop", action.word(), "look", "who", "hlep", "n 80"] { @shore.obey(@me, line) }
+  for name in @names {
+    for verb in ["trust", "doubt", "trace"] { @shore.obey(@me, "{verb} {name}") }
+  }
+
+  outbox = @shore.take_outbox(@me)
   expect not outbox.is_last
-  Game { transcript: outbox.text, attempts }
+  @transcript.add(outbox.text)
+}
+
+fn Game.bustle(edit self, beat: Size, party: Party, views: [View]) {
+  script = @script else return
+  onlooker = @shore.arrive()
+  @shore.obey(onlooker, "wave")
+  if beat % 10 != 0 { @shore.leave(onlooker) }
+
+  // They type a beat at a time, since one refused action would end a longer plan. At some point,
+  // each leaves if there's only standing still left to do.
+  for seat in 1..party.size {
+    if not @shore.visitors.has(party[seat]) { continue }
+    part = script[views[seat].me.name]
+    @shore.obey(party[seat], part[beat].word())
+    @shore.obey(party[seat], "doubt {views[0].me.name}")
+    if beat >= 8 * seat and part[beat..].all(action => action is :rest) {
+      @shore.leave(party[seat])
+    }
+  }
 }
 
 test "a player is sent the same bytes whether it's copies or people who do the same things" {
   seed = each(0..10)
-  var rng = random.new(seed)
-  lines = List.filled_by(60, _ => actions.all[rng.below(actions.all.size)].word())
-  luck = Luck { scenery: rng.next(), secrets: rng.next() }
+  (few, many) = each((1, 5), (6, 10))
 
-  with_seven_copies = play(1, luck, lines, Map())
-  with_three_copies = play(5, luck, lines, with_seven_copies.attempts)
-  expect with_seven_copies.attempts.size == 7 and with_three_copies.attempts.size == 3
-  expect with_seven_copies.transcript == with_three_copies.transcript
+  // Copies that never stir are like people who have left.
+  memory = if each(false, true) { memory_of_only(:rest) } else { seeded() }
+  quiet = play(few, seed, memory, none)
+  busy = play(many, seed, memory, quiet.tried)
+  expect quiet.transcript == busy.transcript
+  expect quiet.transcript.count("The tide is turning. It ebbs in 15 seconds.") == 2
 }
 
 test "a tide that's called off sends its party back to wait for the next" {
