@@ -22,3 +22,9 @@ pub fn Mimic.choose(edit self, seen: View, memory: Memory) -> Action {
   @trail.push(found)
   memory.fragment(found).action
 }
+
+// For claims, which can't call a method that edits.
+pub fn Mimic.after_seeing(take self, seen: View, memory: Memory) -> Mimic? {
+  _ = @choose(seen, memory)
+  self
+}

@@ -45,6 +45,11 @@ pub unique type Tide {
 
   claim every method { @seats == old @seats }
 
+  // **Copies.** A trail has one moment for each beat so far.
+  claim every mind in @minds {
+    if mind is :mimic(mimic) { mimic.trail.size + @beats_left == beats_per_tide }
+  }
+
 // The secret, which is each seat's figure. Only claims can ask for it.
 pub spec fn Tide.people(self) -> [Size] { @seats }
 
@@ -95,6 +100,11 @@ spec fn has_chosen(action: Action, before: Mind, after: Mind, memory: Memory) ->
     and memory.records(at, action)
 }
 
+spec fn has_only_seen(before: Mind, after: Mind, seen: View, memory: Memory) -> Bool {
+  :mimic(earlier) = before else return true
+  after is :mimic(later) and identical(some(later), earlier.after_seeing(seen, memory))
+}
+
 // Plays a beat. There's a choice for each person, which is none if they've gone home. Their figure
 // stays, since only a person could vanish.
 pub fn Tide.advance(edit self, choices: [Action?]) {
@@ -110,6 +120,11 @@ pub fn Tide.advance(edit self, choices: [Action?]) {
         action,
         @beach.ground.stretches,
       )
+  }
+
+  // **Sight.** A copy chooses from its own figure's view, and from nothing else on the beach.
+  claim every figure, mind in @minds {
+    has_only_seen((old @minds)[figure], mind, View(old @beach, figure), @memory)
   }
 
   // **Seats.** The choice for a seat is what that seat's figure tries.
@@ -136,6 +151,7 @@ pub fn Tide.advance(edit self, choices: [Action?]) {
   for figure in @seats {
     invariant every index, mind in @minds {
       has_chosen(attempts[index], (old @minds)[index], mind, @memory)
+        and has_only_seen((old @minds)[index], mind, View(old @beach, index), @memory)
     }
 
     @minds[figure].note(View(@beach, figure))
