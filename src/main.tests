@@ -87,6 +87,19 @@ test "a newcomer waits for the next tide, which renames everyone" {
   })
 }
 
+// In a small crowd, names would seldom come up again even by chance.
+test "nobody in a crowd gets a name from the tide before" {
+  with_server(() => {
+    players = List.filled_by(40, index => "player {index}")
+    var previous = Set<Text>()
+    for _ in 0..3 {
+      names = Set.of(tasks.map(players, player => await_name(player)))
+      expect names.size == players.size and not names.has_any(previous)
+      previous = names
+    }
+  })
+}
+
 test "typing faster doesn't make anyone walk faster" {
   with_server(() => {
     _ = await_name("ann")
@@ -165,6 +178,19 @@ test "only the ebb says who was who" {
 
     traces = trace_everyone("ann")
     expect traces.count("tried at each beat") == 6 and traces.count("(seed ") == 6 * 80
+  })
+}
+
+// With lots that were the same at each tide, a person's place in the alphabet would give them away.
+test "lots are drawn afresh at each tide" {
+  with_server(() => {
+    var places = Set<Int>()
+    for _ in 0..6 {
+      _ = play("ann", "wait")
+      places.add(trace_everyone("ann").cut_text("was a person").0.count("tried at each beat"))
+    }
+
+    expect places.size > 1
   })
 }
 

@@ -73,3 +73,15 @@ test "the ebb traces all that each copy was seen to do" {
     }
   }
 }
+
+test "each person's recording has their own deeds under their own name, and no copy has one" {
+  var tide = Tide(3, [], seeded(), Luck { scenery: 1, secrets: each(1, 2, 3) })
+  names = tide.views().map(seen => seen.me.name)
+  while tide.beats_left > 0 { tide.advance([:gesture(:wave), none, :gesture(:bow)]) }
+
+  deeds =
+    Map.of(tide.ebb(7).1, kept => (kept.origin, kept.fragments.map(fragment => fragment.action)))
+  expect deeds.size == 2
+  expect deeds.get(:visit(7, names[0])) == List.filled(80, Action.gesture(:wave))
+  expect deeds.get(:visit(7, names[2])) == List.filled(80, Action.gesture(:bow))
+}
