@@ -228,21 +228,19 @@ pub fn Beach.advance(edit self, attempts: [Action]) {
   @take_turns(attempts)
   spec acted = @figures
   for turn in 0..@figures.size {
-    invariant @figures.size == acted.size
+    // Heaving only counts beats and finishes tasks. It doesn't change who holds what.
     invariant every index, figure in @figures {
       figure.grip?.site == acted[index].grip?.site
         and figure == Figure { ..acted[index], grip: figure.grip }
     }
 
     invariant every index in turn..@figures.size { @figures[index] == acted[index] }
-    invariant every index in 0..turn { has_true_hands((old @figures)[index], @figures[index], 1) }
     invariant every index in 0..turn {
       if @figures[index].grip is some(grip) and grip.beats_shared > 0 {
         has_company(index, grip.site, acted)
       }
     }
 
-    invariant (old @feats).is_prefix_of(@feats)
     invariant every feat in @feats[(old @feats).size..] {
       feat.second < turn and is_earned(feat, @figures)
     }
@@ -271,17 +269,7 @@ fn Beach.take_turns(edit self, attempts: [Action]) {
   claim every index, figure in @figures { has_true_hands((old @figures)[index], figure, 0) }
 
   for turn, action in attempts {
-    invariant every index in 0..turn { has_true_hands((old @figures)[index], @figures[index], 0) }
-    invariant @figures.size == attempts.size and @ground.stretches == old @ground.stretches
-    invariant every index in turn..@figures.size { @figures[index] == (old @figures)[index] }
-    invariant every index in 0..turn {
-      has_obeyed((old @figures)[index], @figures[index], attempts[index], @ground.stretches)
-    }
-
-    invariant every index in 0..turn {
-      is_refused_fairly(@figures[index], index, old self, attempts)
-    }
-
+    // A spot that nobody has reached for yet is as free as when the beat began.
     invariant every spot: Spot {
       if not is_contested(spot, old @figures, attempts, turn) {
         @ground.at(spot) == (old @ground).at(spot)

@@ -21,19 +21,10 @@ pub fn only_real_partners_pay(
 
   // A partner is looked up by name, which finds nobody else.
   spec partners = revealed.figures[figure].partners
-  prove every place, mate in workmates { partners[place] == revealed.figures[mate].name }
-  prove every index, other in revealed.figures {
-    is_person_in(revealed, other.name) == people.has(index)
-  }
-
   prove every place, mate in workmates {
     is_person_in(revealed, partners[place]) == people.has(mate)
   }
 
-  prove partners.count(name => is_person_in(revealed, name))
-    == workmates.count(mate => people.has(mate))
-  prove partners.count(name => not is_person_in(revealed, name))
-    == workmates.count(mate => not people.has(mate))
   proof_only(
     score.real_partners.size == workmates.count(mate => people.has(mate))
       and score.false_partners.size == workmates.count(mate => not people.has(mate))

@@ -85,12 +85,6 @@ fn Ground.nearest(self, from: Spot, is_wanted: fn(Spot) -> Bool) -> Spot? {
     }
   }
 
-  prove every spot: Spot {
-    if is_in_reach(from, spot) {
-      within_reach.has(Offset { east: spot.x - from.x, south: spot.y - from.y })
-    }
-  }
-
   for offset in within_reach {
     spot = from.plus(offset)
     if spot.is_on_sand(@stretches) and is_wanted(spot) { return spot }

@@ -34,8 +34,8 @@ pub fn run(beat: Duration) {
 
 // Returns the names that were used, or none if the server is shutting down.
 fn play_tide(number: Int, party: Party, previous_names: [Text], pulse: Pulse) -> List<Text>? {
-  // **Seats.** The tide and the shore are always given the same party, and each other's latest
-  // word.
+  // **Seats.** The tide and the shore always deal with the same party, and views and choices pass
+  // between them unchanged.
   claim before Tide.new(people, previous, _, _) {
     people == party.size and previous == previous_names
   }

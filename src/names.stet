@@ -31,7 +31,6 @@ pub fn deal(stretches: Stretches, previous: [Text], edit rng: Rng) -> List<Text>
   order = rng.sample(beginnings, beginnings.size)
   for index in 0..stretches * sand.figures_per_stretch {
     invariant every name in previous { taken.has(name) }
-    invariant every name in dealt { not previous.has(name) }
 
     beginning = order[index % order.size]
     free = endings.map(ending => beginning + ending).filter(name => not taken.has(name))

@@ -38,7 +38,7 @@ pub fn Spot.is_on_sand(self, stretches: Stretches) -> Bool {
   0 <= @x < stretches * stretch_width and 0 <= @y < depth
 }
 
-// The claims' own word for it, so that they don't share a slip with the code.
+// Whether the sand covers this place. It's apart from is_on_sand, so one slip can't change both.
 pub spec fn covers(stretches: Int, x: Int, y: Int) -> Bool {
   0 <= x < stretches * stretch_width and 0 <= y < depth
 }

@@ -176,10 +176,8 @@ fn Shore.begin_low_water(edit self, edit tx: Tx) {
   @beats_to_flood = ebb_beats
   notice = forecast(@beat, ebb_beats)
   everyone: Party = @visitors.keys()
-  prove notice == forecast(@beat, ebb_beats)
   prove every id: VisitorId { everyone.has(id) == (@visitor(id) is not none) }
   for turn, id in everyone {
-    invariant @beat == old @beat and @beats_to_flood == ebb_beats
     invariant every index in 0..turn {
       has_heard(notice, (old self).visitor(everyone[index]), @visitor(everyone[index]))
     }

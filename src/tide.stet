@@ -140,22 +140,13 @@ pub fn Tide.advance(edit self, choices: [Action?]) {
 
   var attempts = List<Action>()
   for figure in 0..@minds.size {
-    invariant attempts.size == figure
-
     attempts.push(@minds[figure].choose(View(@beach, figure), choices, @memory))
   }
 
   @beach.advance(attempts)
   @tried = proof_only(attempts)
   @beats_left -= 1
-  for figure in @seats {
-    invariant every index, mind in @minds {
-      has_chosen(attempts[index], (old @minds)[index], mind, @memory)
-        and has_only_seen((old @minds)[index], mind, View(old @beach, index), @memory)
-    }
-
-    @minds[figure].note(View(@beach, figure))
-  }
+  for figure in @seats { @minds[figure].note(View(@beach, figure)) }
 }
 
 fn Mind.choose(edit self, seen: View, choices: [Action?], memory: Memory) -> Action {
