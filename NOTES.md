@@ -3,6 +3,8 @@
 ## Open questions
 - The spec doesn't say what happens when a task for two is shared with a copy. Refusing it would give the copy away, so it goes through like any other, and costs points at the ebb.
 - The spec doesn't say when a newcomer may join. A figure that appeared in mid-tide could only be a person, so newcomers wait for the next tide.
+- The spec doesn't say when a tide comes. One that came sooner to an empty beach would tell me that I'm alone, so tides keep one timetable. The price is that a lone player waits up to 100 beats, like anyone else.
+- The spec doesn't say whether the number of people is a secret. The beach's width gives it to within five, and README.md lists what else a player can work out.
 - The spec doesn't say whether one person may connect twice. Nothing stops it, so they could partner themselves, as could friends who talk outside the game.
 
 ## Rules that must always hold
