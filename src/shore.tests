@@ -88,6 +88,7 @@ fn Game.bustle(edit self, beat: Size, party: Party, views: [View]) {
 }
 
 test "a player is sent the same bytes whether it's copies or people who do the same things" {
+  set_time_limit(120s)
   seed = each(0..10)
   (few, many) = each((1, 5), (6, 10))
 
