@@ -42,3 +42,14 @@ test "a trace has a line for every beat" {
   expect lines[2] == "   2 east    the Widow (seed 2) at beat 11, all alone"
   expect lines[5] == "   5 bow     Eve (tide 4) at beat 31, after someone's wave"
 }
+
+fn account_of(borrowings: [Borrowing]) -> List<Text> {
+  figure = Unmasked { name: "Cat", truth: :mimic(borrowings) }
+  Ebb { tide: 5, figures: [figure] }.who_was_who("Ann", ["Cat"], []).lines().map(line => line)
+}
+
+test "a walk that's pieced together from many visits isn't put down to one" {
+  walkers = [eve, Origin.visit(1, "Fay"), widow, Origin.visit(2, "Gil"), widow]
+  expect account_of(walkers.map(origin => loan(origin, 0, :step(:east))))
+    .has("  its walk: 2 of 5 steps from the Widow (seed 2)")
+}
