@@ -53,3 +53,24 @@ test "a walk that's pieced together from many visits isn't put down to one" {
   expect account_of(walkers.map(origin => loan(origin, 0, :step(:east))))
     .has("  its walk: 2 of 5 steps from the Widow (seed 2)")
 }
+
+type Lender = Int where 0 <= it <= 3
+
+test "whatever a copy borrowed, the ebb's account of it is true" (loans: List<(Lender, Action)>) {
+  account = account_of(loans.map(((tide, action)) => loan(:visit(tide, "Eve"), 0, action)))
+  for gesture in Gesture.all {
+    line = account.first_where(text => text.starts_with("  its {gesture.name}:")) else ""
+    for tide in 0..=3 {
+      expect line.contains("Eve (tide {tide})") == loans.has((tide, Action.gesture(gesture)))
+    }
+  }
+
+  steps = loans.filter(((_, action)) => action is :step(_))
+  shares = List.filled_by(4, tide => steps.count(((lender, _)) => lender == tide))
+  walks = account.filter(text => text.starts_with("  its walk:"))
+  expect walks.size == min(steps.size, 1)
+  for line in walks {
+    tide = line.last_bytes(2).first_bytes(1).to_int() else panic("no visit is credited")
+    expect line.contains(" {shares[tide]} of {steps.size} step") and shares.max() == shares[tide]
+  }
+}
