@@ -54,7 +54,9 @@ fn mannerisms(borrowings: [Borrowing], own: [Origin]) -> List<Text> {
   var lines = List<Text>()
   walkers = lenders(borrowings, action => action is :step(_))
   if walkers.max_by(origin => walkers.count(other => other == origin)) is some(origin) {
-    lines.push("  its walk: mostly from {credit(origin, own)}")
+    share = walkers.count(other => other == origin)
+    steps = walkers.size.with_noun("step", "steps")
+    lines.push("  its walk: {share} of {steps} from {credit(origin, own)}")
   }
 
   for gesture in Gesture.all {

@@ -28,7 +28,7 @@ test "the ebb names everyone, and credits the mannerisms of the copies that were
     "THE EBB of tide 5",
     "Bob was a person.",
     "Cat was a copy.",
-    "  its walk: mostly from the Widow (seed 2)",
+    "  its walk: 2 of 3 steps from the Widow (seed 2)",
     "  its bow: from the Widow (seed 2), YOU (as Eve, tide 4)",
     "People you never met: Fay.",
     "Copies you never met: Dan.",
