@@ -1,4 +1,6 @@
-import ./staging { stage }
+import ./memory { Memory, Recording }
+import ./staging { memory_of_only, stage }
+import ./tide { Luck, Tide }
 
 fn on_beach(rows: [Str]) -> Visitor {
   var visitor = Visitor()
@@ -53,4 +55,27 @@ test "a guess is about someone who was met, and can be changed" {
   expect visitor.reply("who") == "You've met Bob (a copy?)."
   expect visitor.reply("trust cat") == visitor.reply("trust nobody")
   expect visitor.reply("trust ann") == visitor.reply("trust nobody")
+}
+
+// Plays a tide alone, among copies that only know this recording. Returns the player's own
+// recording, if there is one, and all that the ebb and its traces say.
+fn Visitor.play(edit self, number: Int, plan: Str, lent: Recording) -> (Recording?, Text) {
+  memory = Memory { recordings: [lent] }
+  var current = Tide(1, [], memory, Luck { scenery: u64(number), secrets: 1 })
+  @flood(number, current.views()[0])
+  @obey(plan)
+  while current.beats_left > 0 { current.advance([@take_choice()]) }
+
+  (revealed, recordings) = current.ebb(number)
+  @ebb(Frozen.of(revealed))
+  for figure in revealed.figures { @obey("trace {figure.name}") }
+  (recordings.first(), @take_outbox().text)
+}
+
+test "a visit is still mine after I've only watched for 200 tides" {
+  var visitor = Visitor()
+  (kept, _) = visitor.play(1, "wave 8", memory_of_only(:rest).recordings[0])
+  mine = kept else panic("it wasn't recorded")
+  for number in 2..=201 { _ = visitor.play(number, "wait", mine) }
+  expect visitor.play(202, "wait", mine).1.contains("YOU (as ")
 }
