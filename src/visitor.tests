@@ -79,3 +79,20 @@ test "a visit is still mine after I've only watched for 200 tides" {
   for number in 2..=201 { _ = visitor.play(number, "wait", mine) }
   expect visitor.play(202, "wait", mine).1.contains("YOU (as ")
 }
+
+// Copies borrow from my oldest visit that the sea still has, which is the first that I might lose.
+test "each visit of mine that the sea remembers is credited to me" {
+  set_time_limit(120s)
+  one_in = each(1, 3, 500)  // how often I do enough to be recorded
+  var visitor = Visitor(), remembered = List<Recording>()
+  for number in 1..=archive.max_recordings + 10 {
+    oldest = remembered.last_items(archive.max_recordings).first()
+    plan = if (number - 1) % one_in == 0 { "wave 8" } else { "wait" }
+    (kept, told) = visitor.play(number, plan, oldest else memory_of_only(:rest).recordings[0])
+    if oldest is not none {
+      expect told.count("YOU (as ") >= 7 * 80 and not told.contains("(tide ")
+    }
+
+    if kept is some(recording) { remembered.push(recording) }
+  }
+}
