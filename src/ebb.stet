@@ -13,6 +13,7 @@ pub data Unmasked {
   truth: Truth,
   stacked: Int = 0,
   partners: List<Text> = [],  // one for each task that it finished
+  was_recorded: Bool = false,
 }
 
 pub data Ebb { tide: Int, figures: List<Unmasked> }

@@ -3,7 +3,7 @@ import random
 import ./actions { Action }
 import ./beach { Beach }
 import ./ebb { Borrowing, Ebb, Truth, Unmasked }
-import ./memory { Memory, Recording, Trace }
+import ./memory { Memory, Origin, Recording, Trace }
 import ./mimic { Mimic }
 import ./recorder { Recorder }
 import ./sand { Stretches }
@@ -198,20 +198,23 @@ pub fn Tide.ebb(take self, number: Int) -> (Ebb, List<Recording>) {
 
   var figures = List<Unmasked>(), recordings = List<Recording>()
   for index, figure in @beach.figures {
+    recording = @minds[index].recording(:visit(number, figure.name))
     figures.push(Unmasked {
       name: figure.name,
       truth: @minds[index].truth(@memory),
       stacked: figure.stacked,
       partners: @beach.past_partners(index),
+      was_recorded: recording is not none,
     })
 
-    if @minds[index] is :person(_, recorder)
-        and recorder.finish(:visit(number, figure.name)) is some(recording) {
-      recordings.push(recording)
-    }
+    if recording is some(kept) { recordings.push(kept) }
   }
 
   (Ebb { tide: number, figures }, recordings)
+}
+
+fn Mind.recording(self, origin: Origin) -> Recording? {
+  if self is :person(_, recorder) { recorder.finish(origin) } else { none }
 }
 
 fn Mind.truth(self, memory: Memory) -> Truth {

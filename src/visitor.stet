@@ -41,7 +41,7 @@ pub type Visitor {
   outing: Outing? = none,
   points: Int = 0,
   last_ebb: Frozen<Ebb>? = none,
-  visits: List<Origin> = [],  // so that they can be told when a copy has borrowed from them
+  visits: List<Origin> = [],  // that were recorded, so that a copy's borrowings can say "YOU"
 }
 
 // The view that their screen is drawn from, if they're on the beach.
@@ -215,8 +215,10 @@ pub fn Visitor.ebb(edit self, revealed: Frozen<Ebb>) {
   for line in earned.lines() { @tell(line) }
 
   @last_ebb = revealed
-  @visits.push(:visit(revealed.tide, name))
+
+  // This keeps one more than the sea does, since this tide's traces may still name the oldest.
   if @visits.size > archive.max_recordings { _ = @visits.remove(0) }
+  if me.was_recorded { @visits.push(:visit(revealed.tide, name)) }
 }
 
 pub fn Visitor.call_off(edit self) {
