@@ -7,9 +7,9 @@ import server/scenarios {
 
 with scenarios
 
-fn with_server(scenario: fn()) {
-  scenarios.run(main, settings: ["--listen", "127.0.0.1:8090", "--beat", "1s"], scenario)
-}
+fn settings_for(beat: Duration) -> List<Text> { ["--listen", "127.0.0.1:8090", "--beat", "{beat}"] }
+
+fn with_server(scenario: fn()) { scenarios.run(main, settings: settings_for(1s), scenario) }
 
 // Sends text on the named connection, which stays open, and returns what has arrived.
 fn send(connection: Str, text: Str) -> Text {
@@ -63,6 +63,15 @@ test "a line that's too long ends the connection" {
     reply = write_bytes("ann", "n".repeat(2_000), 1s)
     expect reply.bytes() == "That line is too long.\n"
     expect reply.is_closed()
+  })
+}
+
+test "a newcomer to a slow game can wait for the tide without typing" {
+  scenarios.run(main, settings: settings_for(10s), () => {
+    wait(105s)
+    expect receive("ann").ends_with("The next tide is due in 1,000 seconds.\n")
+    wait(1_000s, jumps: 200)
+    expect receive("ann").contains("TIDE 2 comes in")
   })
 }
 
