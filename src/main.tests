@@ -75,6 +75,20 @@ test "a newcomer to a slow game can wait for the tide without typing" {
   })
 }
 
+test "at any speed, a player can watch a whole tide in silence, but not keep a place forever" {
+  set_time_limit(120s)
+  beat = each(1500ms, 6s, 1m)
+  scenarios.run(main, settings: settings_for(beat), () => {
+    wait(beat * 10 + 1s)  // The first tide has just come in, so this is the longest wait.
+    _ = receive("ann")
+    for _ in 0..180 { wait(beat, jumps: 1) }
+    expect receive("ann").contains("THE EBB")
+
+    wait(max(15m - beat * 180, beat * 20), jumps: 20)
+    expect receive("ann").ends_with("You doze off, and wake up at home.\n")
+  })
+}
+
 test "a shutdown doesn't wait for the players" {
   with_server(() => {
     _ = await_name("ann")
