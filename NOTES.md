@@ -30,4 +30,4 @@
 - The sea keeps the latest 200 visits, and all of the seeded examples. A recording has a tide's number and name, and nothing else about the player.
 - A tide is saved at its ebb. One that's cut off by a shutdown or a fault is forgotten, and so is one that can't be saved, which is logged. A restart or a fault also forgets that tide's names, so they may come up in the next.
 - My total score, and the ebb's knowing which visits were mine (my latest 200 that were recorded), last as long as my connection.
-- A line that isn't a command is forgiven. The connection ends after a line of over 1,024 bytes, 15 minutes without typing, or 128 KB of unread output.
+- A line that isn't a command is forgiven. The connection ends after a line of over 1,024 bytes, 15 minutes without typing (or 200 beats, if that's longer), 128 KB of unread output, or a minute in which my client takes none of the output that's waiting.

@@ -46,7 +46,7 @@ fn serve(address: net.Address, beat: Beat) {
   has_listened = listener.serve(
     address.host,
     address.port,
-    talk.options,
+    talk.options(beat),
     port => Console.line("listening on {address.line_with_port(port)}"),
     connection => talk.handle_connection(edit connection),
     talk.send_goodbye,

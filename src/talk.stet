@@ -8,14 +8,19 @@ import ./tide
 
 const max_line_size = 1_024
 
-pub const options: listener.Options = listener.Options {
-  max_connections: tide.max_people,
-  evict_when_full: :never,  // Someone who waits for the tide has no need to type.
-  idle_timeout: 15m,
-  shutdown_timeout: 4s,
-  files_per_connection: 0,
-  memory_per_connection: 256 << 10,
-  limits: tasks.Limits { cpu: :per_slice(10s), memory: 4 << 20 },
+// This is long enough to wait for a tide and watch it ebb, however slow the game is.
+const min_idle_beats = 200
+
+pub fn options(beat: Duration) -> listener.Options {
+  listener.Options {
+    max_connections: tide.max_people,
+    evict_when_full: :never,  // Someone who waits for the tide has no need to type.
+    idle_timeout: max(15m, beat * min_idle_beats),
+    shutdown_timeout: 4s,
+    files_per_connection: 0,
+    memory_per_connection: 256 << 10,
+    limits: tasks.Limits { cpu: :per_slice(10s), memory: 4 << 20 },
+  }
 }
 
 // However the connection ends, this is dropped, and the visitor leaves.
