@@ -1,9 +1,12 @@
 // These tests run the real main on a simulated network and clock.
+import sim
 import tasks
 import server/scenarios {
   checkpoint, close, power_loss, send_sigterm, set_disk_fault, start, wait, write_bytes,
   write_bytes_until,
 }
+import ./memory { Fragment, Recording }
+import ./situation { Situation }
 
 with scenarios
 
@@ -111,16 +114,50 @@ test "a newcomer waits for the next tide, which renames everyone" {
 }
 
 // In a small crowd, names would seldom come up again even by chance.
+const crowd: List<Text> = List.filled_by(40, index => "player {index}")
+
+fn expect_new_names(after_each_flood: fn()) {
+  var previous = Set<Text>()
+  for _ in 0..3 {
+    names = Set.of(tasks.map(crowd, player => await_name(player)))
+    expect names.size == crowd.size and not names.has_any(previous)
+    previous = names
+    after_each_flood()
+  }
+}
+
 test "nobody in a crowd gets a name from the tide before" {
-  with_server(() => {
-    players = List.filled_by(40, index => "player {index}")
-    var previous = Set<Text>()
-    for _ in 0..3 {
-      names = Set.of(tasks.map(players, player => await_name(player)))
-      expect names.size == players.size and not names.has_any(previous)
-      previous = names
-    }
-  })
+  with_server(() => expect_new_names(() => {}))
+}
+
+test "nobody gets a name from the tide before a restart" {
+  is_cut_off = each(false, true)
+  with_server(() => expect_new_names(() => {
+    wait(if is_cut_off { 5s } else { 85s })
+    power_loss()
+    for player in crowd { close(player) }
+    start([])
+  }))
+}
+
+// No real play makes this recording. Comparing anything with it overflows, so every tide panics on
+// its first beat.
+fn main_with_faulty_tides() -> u8 {
+  fragment = Fragment { situation: Situation { shells: Int.min_value() }, action: :rest }
+  opened = database.open_in("data") catch _ { return 1 }
+  with saved_state.Store = take opened {
+    archive.save(0, [Recording { origin: :visit(0, "Eve"), fragments: [fragment] }])
+  }
+
+  main()
+}
+
+test "a tide that panics is called off, and the next has new names" {
+  sim.allow_panics(3)
+  scenarios.run(main_with_faulty_tides, settings: settings_for(1s), () => expect_new_names(() => {
+    expect receive_until(crowd[0], "The next tide")
+      .ends_with("this tide is called off.\nThe next tide is due in 20 seconds.\n")
+  }))
 }
 
 test "typing faster doesn't make anyone walk faster" {
