@@ -2,7 +2,7 @@
 import sim
 import tasks
 import server/scenarios {
-  checkpoint, close, power_loss, send_sigterm, set_disk_fault, start, wait, write_bytes,
+  checkpoint, close, kill, power_loss, send_sigterm, set_disk_fault, start, wait, write_bytes,
   write_bytes_until,
 }
 import ./memory { Fragment, Recording }
@@ -130,11 +130,19 @@ test "nobody in a crowd gets a name from the tide before" {
   with_server(() => expect_new_names(() => {}))
 }
 
-test "nobody gets a name from the tide before a restart" {
-  is_cut_off = each(false, true)
+type Stop = shutdown | crash | power_cut
+
+test "nobody gets a name from the tide before a restart, however and whenever it stopped" {
+  set_time_limit(120s)
+  (stop, delay) = (each(Stop.all), each(0s, 40s, 85s))
   with_server(() => expect_new_names(() => {
-    wait(if is_cut_off { 5s } else { 85s })
-    power_loss()
+    wait(delay)
+    match stop {
+      :shutdown => send_sigterm()
+      :crash => kill()
+      :power_cut => power_loss()
+    }
+
     for player in crowd { close(player) }
     start([])
   }))
