@@ -28,6 +28,7 @@
 - I can only guess about figures that I've seen. `trace` covers everyone in the last tide that I played.
 - A visit is recorded up to its last action, and only if it had at least eight. Copies are never recorded.
 - The sea keeps the latest 200 visits, and all of the seeded examples. A recording has a tide's number and name, and nothing else about the player.
-- A tide is saved at its ebb. One that's cut off by a shutdown or a fault is forgotten, and so is one that can't be saved, which is logged. A restart or a fault also forgets that tide's names, so they may come up in the next.
+- A tide's recordings are saved at its ebb. They're forgotten if it's cut off by a shutdown or a fault, or if they can't be saved, which is logged.
+- Odd and even tides have different names, so one may come back after two tides. A tide's number is saved as it comes in. If that fails and the server restarts, the number and its names may be used again.
 - My total score, and the ebb's knowing which visits were mine (my latest 200 that were recorded), last as long as my connection.
 - A line that isn't a command is forgiven. The connection ends after a line of over 1,024 bytes, 15 minutes without typing (or 200 beats, if that's longer), 128 KB of unread output, or a minute in which my client takes none of the output that's waiting.

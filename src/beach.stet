@@ -165,17 +165,16 @@ spec fn has_company(index: Int, site: Spot, figures: [Figure]) -> Bool {
   any other, figure in figures { other != index and figure.grip?.site == site }
 }
 
-pub fn Beach.new(stretches: Stretches, previous_names: [Text], seed: u64) -> Beach {
+pub fn Beach.new(stretches: Stretches, tide: Int, seed: u64) -> Beach {
   claim result.figures.size == stretches * 8 and result.feats.is_empty()
   claim every figure in result.figures {
     figure.grip is none and figure.shells == 0 and figure.stacked == 0
   }
 
-  // **Names.** Nobody has a name from the tide before.
-  claim every figure in result.figures { not previous_names.has(figure.name) }
+  claim every figure in result.figures { names.is_for_tide(figure.name, tide) }
 
   var rng = random.new(seed), figures = List<Figure>()
-  dealt = names.deal(stretches, previous_names, edit rng)
+  dealt = names.deal(stretches, tide, edit rng)
   for placed, name in dealt {
     invariant figures.size == placed
       and every index in 0..placed { figures[index].name == dealt[index] }
@@ -184,6 +183,17 @@ pub fn Beach.new(stretches: Stretches, previous_names: [Text], seed: u64) -> Bea
   }
 
   Beach.arranged(Ground(stretches, rng.next()), figures)
+}
+
+// **Names.** Nobody has a name from the tide before.
+pub proof fn names_are_new(tide: Int, stretches: (Stretches, Stretches), seeds: (u64, u64)) {
+  require tide < Int.max_value()
+  claim if Beach(stretches.0, tide, seeds.0) returns earlier
+      and Beach(stretches.1, tide + 1, seeds.1) returns later {
+    every before in earlier.figures {
+      every after in later.figures { after.name != before.name }
+    }
+  }
 }
 
 pub fn Beach.arranged(take ground: Ground, take figures: List<Figure>) -> Beach {

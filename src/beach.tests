@@ -3,7 +3,7 @@ import ./sand { Direction }
 import ./staging { stage }
 
 test "a figure walks until the sand ends" {
-  var beach = Beach(1, [], 1)
+  var beach = Beach(1, 1, 1)
   for direction in [Direction.north, Direction.west] {
     for _ in 0..20 { beach.advance(List.filled(8, Action.step(direction))) }
   }
@@ -20,7 +20,7 @@ test "a figure walks until the sand ends" {
 }
 
 test "nobody takes more than a step in a beat" (seed: u64, beats: List<[Action; 8]>) {
-  var beach = Beach(1, [], seed)
+  var beach = Beach(1, 1, seed)
   for attempts in beats {
     before = beach.figures
     beach.advance(attempts)

@@ -18,28 +18,25 @@ fn Pulse.wait_for_beat(self) -> Bool {
 
 pub fn run(beat: Duration) {
   pulse = Pulse { started: Clock.monotonic(), beat }
-  var number = database.state().last_tide, names = List<Text>()
+  var number = database.state().last_tide
   while pulse.wait_for_beat() {
     party = shared_state.change(Shared, (state, _) => state.count_down()) else continue
     number += 1
-    used_names = tasks.isolated(() => play_tide(number, party, names, pulse)) catch why {
+    has_ebbed = tasks.isolated(() => play_tide(number, party, pulse)) catch why {
       Log.line("tide {number} was stopped: {why}")
       shared_state.change(Shared, (state, tx) => state.call_off(edit tx, party))
       continue
     }
 
-    names = used_names else return
+    if not has_ebbed { return }
   }
 }
 
-// Returns the names that were used, or none if the server is shutting down.
-fn play_tide(number: Int, party: Party, previous_names: [Text], pulse: Pulse) -> List<Text>? {
+// Returns false if the server is shutting down.
+fn play_tide(number: Int, party: Party, pulse: Pulse) -> Bool {
   // **Seats.** The tide and the shore always deal with the same party, and views and choices pass
   // between them unchanged.
-  claim before Tide.new(people, previous, _, _) {
-    people == party.size and previous == previous_names
-  }
-
+  claim before Tide.new(people, named_for, _, _) { people == party.size and named_for == number }
   claim before Shore.flood(_, _, announced, seated, views) {
     announced == number and seated == party and last Tide.views returned latest and latest == views
   }
@@ -61,13 +58,16 @@ fn play_tide(number: Int, party: Party, previous_names: [Text], pulse: Pulse) ->
   }
 
   luck = Luck { scenery: new_seed(), secrets: new_seed() }
-  var tide = Tide(party.size, previous_names, database.state().memory(), luck)
+  var tide = Tide(party.size, number, database.state().memory(), luck)
   first_views = tide.views()
   shared_state.change(Shared, (state, tx) => state.flood(edit tx, number, party, first_views))
 
+  // A restart mustn't use this number again, since the names go by it.
+  archive.save(number, [])
+
   // This goes on even if everyone leaves, or those who are waiting would know that they had.
   while tide.beats_left > 0 {
-    if not pulse.wait_for_beat() { return none }
+    if not pulse.wait_for_beat() { return false }
     choices = shared_state.change(Shared, (state, _) => state.take_choices(party))
     tide.advance(choices)
     views = tide.views()
@@ -79,7 +79,7 @@ fn play_tide(number: Int, party: Party, previous_names: [Text], pulse: Pulse) ->
   archive.save(number, recordings)
   ebb = Frozen.of(revealed)
   shared_state.change(Shared, (state, tx) => state.ebb(edit tx, party, ebb))
-  ebb.figures.map(figure => figure.name)
+  true
 }
 
 fn new_seed() -> u64 { Random.bytes(8).load_le64(0) }

@@ -8,8 +8,8 @@ const beginnings: List<Text> = [
   "Mar", "Ner", "Or", "Pel", "Quil", "Ros", "Sel", "Tam", "Ul", "Ver", "Win", "Yar",
 ]
 
-// There are enough for two of the largest crowds. They're all one length, so that no name is the
-// start of another.
+// Every other one is for even tides, and either half is enough for the largest crowd. They're all
+// one length, so that no name is the start of another.
 const endings: List<Text> = [
   "ada", "ain", "ana", "ard", "ary", "ash", "ava", "eda", "ell", "ena",
   "ent", "ess", "eth", "ian", "ick", "ida", "ika", "ina", "ion", "ira",
@@ -22,19 +22,25 @@ pub spec fn are_distinct(names: [Text]) -> Bool {
   }
 }
 
-// Names a crowd, in alphabetical order, with none of the names from the tide before.
-pub fn deal(stretches: Stretches, previous: [Text], edit rng: Rng) -> List<Text> {
-  claim result.size == stretches * 8 and are_distinct(result)
-  claim every name in result { not previous.has(name) }
+// Odd and even tides share no names. So a tide needn't know those of the one before, which a fault
+// or a restart could lose.
+pub fn is_for_tide(name: Str, tide: Int) -> Bool {
+  endings.find(name.last_bytes(3)) is some(place) and place % 2 == tide.floor_mod(2)
+}
 
-  var taken = Set.of(previous), dealt = List<Text>()
+// Names a crowd, in alphabetical order.
+pub fn deal(stretches: Stretches, tide: Int, edit rng: Rng) -> List<Text> {
+  claim result.size == stretches * 8 and are_distinct(result)
+  claim every name in result { is_for_tide(name, tide) }
+
+  var taken = Set<Text>(), dealt = List<Text>()
   order = rng.sample(beginnings, beginnings.size)
   for index in 0..stretches * sand.figures_per_stretch {
-    invariant every name in previous { taken.has(name) }
-
     beginning = order[index % order.size]
-    free = endings.map(ending => beginning + ending).filter(name => not taken.has(name))
-    name = rng.choice(free) else panic("there are enough names for two tides")
+    free = endings
+      .map(ending => beginning + ending)
+      .filter(name => is_for_tide(name, tide) and not taken.has(name))
+    name = rng.choice(free) else panic("there are enough names for a tide")
     taken.add(name)
     dealt.push(name)
   }
@@ -53,8 +59,8 @@ expect find("al", ["Alada", "Alock"]) is none
 
 test "every name is new, even in the largest crowds" (seed: u64) {
   var rng = random.new(seed), previous = List<Text>()
-  for stretches in [1, sand.max_stretches, sand.max_stretches, 1] {
-    names = deal(stretches, previous, edit rng)
+  for tide, stretches in [1, sand.max_stretches, sand.max_stretches, 1] {
+    names = deal(stretches, tide, edit rng)
     expect Set.of(names).size == stretches * 8
     expect Set.of(names).intersection(Set.of(previous)).is_empty()
     previous = names
@@ -63,5 +69,5 @@ test "every name is new, even in the largest crowds" (seed: u64) {
 
 test "in a small crowd, everyone has their own initial" (seed: u64) {
   var rng = random.new(seed)
-  expect Set.of(deal(3, [], edit rng).map(name => name[0])).size == 24
+  expect Set.of(deal(3, 1, edit rng).map(name => name[0])).size == 24
 }

@@ -81,13 +81,13 @@ pub fn my_tide_comes_at_the_same_beat(edit a: World, edit b: World) -> Bool fail
 // The beach is the same for 1 to 5 people, for 6 to 10, and so on.
 pub proof fn the_beach_is_the_same(
   people: (Headcount, Headcount),
-  previous_names: [Text],
+  number: Int,
   memory: (Memory, Memory),
   luck: (Luck, Luck),
 ) {
   require (people.0 - 1) / 5 == (people.1 - 1) / 5 and luck.0.scenery == luck.1.scenery
-  claim if Tide(people.0, previous_names, memory.0, luck.0) returns a
-      and Tide(people.1, previous_names, memory.1, luck.1) returns b {
+  claim if Tide(people.0, number, memory.0, luck.0) returns a
+      and Tide(people.1, number, memory.1, luck.1) returns b {
     identical(a.beach, b.beach) and a.beats_left == b.beats_left
   }
 }

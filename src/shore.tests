@@ -32,7 +32,7 @@ fn Game.play_tide(edit self, number: Int, people: tide.Headcount, memory: Memory
   party: Party = [@me] + List.filled_by(people - 1, _ => @shore.arrive())
   while @shore.count_down() is none { @shore.obey(@me, "look") }
 
-  var current = Tide(people, @names, memory, Luck { scenery: rng.next(), secrets: rng.next() })
+  var current = Tide(people, number, memory, Luck { scenery: rng.next(), secrets: rng.next() })
   @names = current.beach.figures.map(figure => figure.name)
   @shore.flood(edit tx, number, party, current.views())
   for beat in 0..beats_per_tide {
@@ -132,7 +132,7 @@ test "two people who find each other are paid at each ebb" {
   var shore = Shore { beat: 1s }, tx = Tx.for_test()
   party = [shore.arrive(), shore.arrive()]
   for number in 1..=2 {
-    var current = Tide(2, [], memory_of_only(:rest), Luck { scenery: u64(number), secrets: 1 })
+    var current = Tide(2, number, memory_of_only(:rest), Luck { scenery: u64(number), secrets: 1 })
     shore.flood(edit tx, number, party, current.views())
     for seat, seen in current.views() {
       shore.obey(party[seat], route(seen.me.at, first_boulder(current)) + "lift")

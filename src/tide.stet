@@ -57,20 +57,15 @@ pub spec fn Tide.people(self) -> [Size] { @seats }
 fn stretches_for(people: Headcount) -> Stretches { max(people.ceil_div(people_per_stretch), 1) }
 
 // The figures are named and placed first. Then people draw lots for them, and copies get the rest.
-pub fn Tide.new(
-  people: Headcount,
-  previous_names: [Text],
-  take memory: Memory,
-  luck: Luck,
-) -> Tide {
+pub fn Tide.new(people: Headcount, number: Int, take memory: Memory, luck: Luck) -> Tide {
   // **Secrecy.** The names, the places and the size of the crowd don't depend on who is who.
-  claim identical(result.beach, Beach(stretches_for(people), previous_names, luck.scenery))
+  claim identical(result.beach, Beach(stretches_for(people), number, luck.scenery))
 
   // Everyone gets a figure, and at least three figures in eight are copies.
   claim result.people().size == people and 8 * people <= 5 * result.beach.figures.size
   claim result.beats_left == 80
 
-  beach = Beach(stretches_for(people), previous_names, luck.scenery)
+  beach = Beach(stretches_for(people), number, luck.scenery)
   var rng = random.new(luck.secrets)
   whims = List.filled_by(beach.figures.size, _ => random.new(rng.next()))
   var minds = whims.map(whim => Mind.mimic(Mimic(whim)))

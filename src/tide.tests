@@ -2,8 +2,8 @@ import ./beach { Figure }
 import ./staging { memory_of_only, seeded }
 
 test "a new beach looks the same, whoever is on it" (scenery: u64, secrets: u64) {
-  alone = Tide(1, [], seeded(), Luck { scenery, secrets: 0 })
-  expect Tide(each(0..=5), [], seeded(), Luck { scenery, secrets }).beach.figures
+  alone = Tide(1, 1, seeded(), Luck { scenery, secrets: 0 })
+  expect Tide(each(0..=5), 1, seeded(), Luck { scenery, secrets }).beach.figures
     == alone.beach.figures
 }
 
@@ -11,7 +11,7 @@ test "a person is as likely to get one figure as another" {
   var counts = [0; 8]
   for secrets in 0..800 {
     counts[
-      Tide(2, [], memory_of_only(:rest), Luck { scenery: 1, secrets: u64(secrets) }).seats[0]
+      Tide(2, 1, memory_of_only(:rest), Luck { scenery: 1, secrets: u64(secrets) }).seats[0]
     ] += 1
   }
 
@@ -20,13 +20,13 @@ test "a person is as likely to get one figure as another" {
 
 test "there are always copies, whatever the headcount" {
   people = each(0, 1, 5, 6, 199, 200)
-  tide = Tide(people, [], seeded(), Luck { scenery: 1, secrets: 2 })
+  tide = Tide(people, 1, seeded(), Luck { scenery: 1, secrets: 2 })
   expect tide.minds.count(mind => mind is :person(_, _)) == people
   expect 8 * tide.minds.count(mind => mind is :mimic(_)) >= 3 * tide.minds.size
 }
 
 test "a sea that has only seen dancing makes copies that only dance" {
-  var tide = Tide(1, [], memory_of_only(:gesture(:dance)), Luck { scenery: 1, secrets: 2 })
+  var tide = Tide(1, 1, memory_of_only(:gesture(:dance)), Luck { scenery: 1, secrets: 2 })
   while tide.beats_left > 0 {
     tide.advance([none])
     expect tide.beach.figures.count(figure => figure.did == :gesture(:dance)) == 7
@@ -36,7 +36,7 @@ test "a sea that has only seen dancing makes copies that only dance" {
 test "on a new beach, copies comb, build, gesture and work together" {
   var counts = Map<Action, Int>(), feats = 0
   for seed in 0..4 {
-    var tide = Tide(1, [], seeded(), Luck { scenery: u64(seed + 100), secrets: 7 })
+    var tide = Tide(1, 1, seeded(), Luck { scenery: u64(seed + 100), secrets: 7 })
     while tide.beats_left > 0 {
       tide.advance([none])
       for figure in tide.beach.figures { counts.increment(figure.did) }
@@ -51,7 +51,7 @@ test "on a new beach, copies comb, build, gesture and work together" {
 
 test "the ebb traces all that each copy was seen to do" {
   memory = seeded()
-  var tide = Tide(2, [], memory, Luck { scenery: each(1, 2, 3), secrets: 4 })
+  var tide = Tide(2, 1, memory, Luck { scenery: each(1, 2, 3), secrets: 4 })
   people = tide.views().map(seen => seen.me.name)
   var history = List<List<Figure>>()
   while tide.beats_left > 0 {
@@ -75,7 +75,7 @@ test "the ebb traces all that each copy was seen to do" {
 }
 
 test "each person's recording has their own deeds under their own name, and no copy has one" {
-  var tide = Tide(3, [], seeded(), Luck { scenery: 1, secrets: each(1, 2, 3) })
+  var tide = Tide(3, 1, seeded(), Luck { scenery: 1, secrets: each(1, 2, 3) })
   names = tide.views().map(seen => seen.me.name)
   while tide.beats_left > 0 { tide.advance([:gesture(:wave), none, :gesture(:bow)]) }
 

@@ -61,7 +61,7 @@ test "a guess is about someone who was met, and can be changed" {
 // recording, if there is one, and all that the ebb and its traces say.
 fn Visitor.play(edit self, number: Int, plan: Str, lent: Recording) -> (Recording?, Text) {
   memory = Memory { recordings: [lent] }
-  var current = Tide(1, [], memory, Luck { scenery: u64(number), secrets: 1 })
+  var current = Tide(1, number, memory, Luck { scenery: u64(number), secrets: 1 })
   @flood(number, current.views()[0])
   @obey(plan)
   while current.beats_left > 0 { current.advance([@take_choice()]) }
