@@ -133,6 +133,9 @@ pub fn Tide.advance(edit self, choices: [Action?]) {
   // **Secrecy.** The beach goes by what was tried, and not by who tried it.
   claim identical(@beach, (old @beach).after_beat(@tried)) and @beats_left == old @beats_left - 1
 
+  // The search is nearly all of a beat's work, so how often it's run mustn't depend on who is who.
+  claim Memory.recall.calls.size == @beach.figures.size
+
   var attempts = List<Action>()
   for figure in 0..@minds.size {
     attempts.push(@minds[figure].choose(View(@beach, figure), choices, @memory))
