@@ -5,7 +5,7 @@ import server/store
 import ./memory { Fragment, Memory, Recording }
 import ./seeds
 
-// Every copy searches all of these on every beat, so the oldest are forgotten.
+// All of these are searched for every figure on every beat, so the oldest are forgotten.
 pub const max_recordings = 200
 
 pub type Archive {

@@ -20,8 +20,9 @@ pub type Headcount = Int where 0 <= it <= max_people
 // tell them nothing about who is who.
 pub data Luck { scenery: u64, secrets: u64 }
 
-// A seat is a person's place in the party.
-type Mind = person(seat: Size, recorder: Recorder) | mimic(Mimic)
+// A seat is a person's place in the party. An understudy chooses as a copy would, and is ignored.
+// Without it, a player could count the copies by timing a beat.
+type Mind = person(seat: Size, recorder: Recorder, understudy: Mimic) | mimic(Mimic)
 
 pub unique type Tide {
   pub readonly beach: Beach,
@@ -36,11 +37,11 @@ pub unique type Tide {
 
   // **Seats.** Each seat has one figure for the whole tide, and every other figure is a copy.
   claim every seat, figure in @seats {
-    figure < @minds.size and @minds[figure] is :person(owner, _) and owner == seat
+    figure < @minds.size and @minds[figure] is :person(owner, _, _) and owner == seat
   }
 
   claim every figure, mind in @minds {
-    if mind is :person(seat, _) { seat < @seats.size and @seats[seat] == figure }
+    if mind is :person(seat, _, _) { seat < @seats.size and @seats[seat] == figure }
   }
 
   claim every method { @seats == old @seats }
@@ -72,7 +73,9 @@ pub fn Tide.new(people: Headcount, number: Int, take memory: Memory, luck: Luck)
   var seats: List<Size> = List.filled_by(beach.figures.size, figure => figure)
   rng.shuffle(edit seats)
   seats.truncate(people)
-  for seat, figure in seats { minds[figure] = :person(seat, Recorder(View(beach, figure))) }
+  for seat, figure in seats {
+    minds[figure] = :person(seat, Recorder(View(beach, figure)), Mimic(whims[figure]))
+  }
 
   Tide { beach, memory, minds, seats }
 }
@@ -88,7 +91,7 @@ pub fn Tide.views(self) -> List<View> {
 
 // Over one beat, a person stays a person, and a copy's trail gains a moment with this action.
 spec fn has_chosen(action: Action, before: Mind, after: Mind, memory: Memory) -> Bool {
-  :mimic(earlier) = before else return after is :person(_, _)
+  :mimic(earlier) = before else return after is :person(_, _, _)
   after is :mimic(later)
     and later.trail.last() is some(at)
     and later.trail == earlier.trail + [at]
@@ -149,13 +152,16 @@ pub fn Tide.advance(edit self, choices: [Action?]) {
 
 fn Mind.choose(edit self, seen: View, choices: [Action?], memory: Memory) -> Action {
   match edit self {
-    :person(seat, _) => choices[seat] else :rest
+    :person(seat, _, understudy) => {
+      _ = understudy.choose(seen, memory)
+      choices[seat] else :rest
+    }
     :mimic(mimic) => mimic.choose(seen, memory)
   }
 }
 
 fn Mind.note(edit self, seen: View) {
-  if edit self is :person(_, recorder) { recorder.note(seen) }
+  if edit self is :person(_, recorder, _) { recorder.note(seen) }
 }
 
 // A copy's borrowings are the moments on its trail, each credited to the recording that it's from.
@@ -212,12 +218,12 @@ pub fn Tide.ebb(take self, number: Int) -> (Ebb, List<Recording>) {
 }
 
 fn Mind.recording(self, origin: Origin) -> Recording? {
-  if self is :person(_, recorder) { recorder.finish(origin) } else { none }
+  if self is :person(_, recorder, _) { recorder.finish(origin) } else { none }
 }
 
 fn Mind.truth(self, memory: Memory) -> Truth {
   match self {
-    :person(_, _) => :person
+    :person(_, _, _) => :person
     :mimic(mimic) => :mimic(mimic.trail.map(at => borrowing(memory, at)))
   }
 }

@@ -21,7 +21,7 @@ test "a person is as likely to get one figure as another" {
 test "there are always copies, whatever the headcount" {
   people = each(0, 1, 5, 6, 199, 200)
   tide = Tide(people, 1, seeded(), Luck { scenery: 1, secrets: 2 })
-  expect tide.minds.count(mind => mind is :person(_, _)) == people
+  expect tide.minds.count(mind => mind is :person(_, _, _)) == people
   expect 8 * tide.minds.count(mind => mind is :mimic(_)) >= 3 * tide.minds.size
 }
 
