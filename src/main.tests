@@ -301,6 +301,39 @@ test "the game goes on when the disk is full" {
   })
 }
 
+test "the game goes on when syncs fail, and saves again once they work" {
+  with_server(() => {
+    set_disk_fault(:error)
+    _ = play("ann", greetings)
+    set_disk_fault(:ok)
+    _ = play("ann", greetings)
+
+    power_loss()
+    start([])
+    expect receive_until("bob", "Your name").contains("TIDE 3 comes in")
+  })
+}
+
+test "players who come and go just as the tide comes in are each on the beach or on the dunes" {
+  set_time_limit(120s)
+  offset = Duration.from_ms(each(-10..=-5))  // Some are in time for the tide, and some aren't.
+  with_server(() => {
+    _ = receive("goes")
+    _ = await_name("stays")
+    wait(100s - 100ms + offset)  // A read returns about 100 ms after its text has arrived.
+
+    told = simulate(only: [], () => tasks.map(["stays", "goes", "comes"], player => {
+      if player == "goes" { return send(player, "quit\n") }
+      send(player, "look\n") + receive(player)
+    }))
+
+    expect told[0].count("TIDE 2 comes in") == 1
+    expect told[1].contains("You walk home over the dunes.\n")
+    is_playing = told[2].contains("TIDE 2 comes in")
+    expect send("comes", "who\n").contains("on the dunes") != is_playing
+  })
+}
+
 test "players who act and leave at the same time each get their own beat" {
   set_time_limit(120s)
   with_server(() => {
