@@ -13,7 +13,8 @@ import ./shore { Shared, Shore }
 import ./talk
 import ./visitor { Visitor }
 
-// **Secrecy.** A player is only told anything in these ways, each of which secrecy.stet covers.
+// **Secrecy.** Apart from a goodbye, a player is only told anything in these ways, each of which
+// secrecy.stet covers.
 claim never uses Visitor.tell except [
   Shore.arrive,
   Shore.obey,

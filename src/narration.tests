@@ -1,4 +1,5 @@
 import ./beach { Beach }
+import ./sand { Spot }
 import ./staging { stage }
 
 // Plays a beat, and returns what Ann is told.
@@ -19,6 +20,30 @@ test "the map shows three paces each way" {
     `  " " . . . . .`,
     `  " " . . . . .`,
   ]
+}
+
+test "the map shows each figure and thing in sight, in its place" (seed: u64) {
+  beach = Beach(1, 1, seed)
+  me = beach.figures[0].at
+  for row, line in picture(View(beach, 0)).lines().first_items(7) {
+    for column in 0..7 {
+      spot = Spot { x: me.x + column - 3, y: me.y + row - 3 }
+      expect line[2 + 2 * column]
+        == if spot == me {
+          '@'
+        } else if beach.figures.first_where(figure => figure.at == spot) is some(figure) {
+          figure.name[0]
+        } else if beach.ground.at(spot) is some(thing) {
+          thing.symbol[0]
+        } else if spot.y < 0 {
+          '~'
+        } else if spot.is_on_sand(1) {
+          '.'
+        } else {
+          '"'
+        }
+    }
+  }
 }
 
 test "what happens out of sight isn't told" {

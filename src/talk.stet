@@ -36,6 +36,8 @@ pub fn handle_connection(edit connection: listener.Connection) {
     last Shore.take_outbox returned outbox and outbox.text.bytes == bytes
   }
 
+  claim never uses network except [listener.Connection.send, listener.Connection.read_line_or]
+
   stay = Stay { id: shared_state.change(Shared, (state, _) => state.arrive()) }
   loop {
     outbox = shared_state.change(Shared, (state, _) => state.take_outbox(stay.id))
