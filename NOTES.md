@@ -5,7 +5,10 @@
 - The spec doesn't say when a newcomer may join. A figure that appeared in mid-tide could only be a person, so newcomers wait for the next tide.
 - The spec doesn't say when a tide comes. One that came sooner to an empty beach would tell me that I'm alone, so tides keep one timetable. The price is that a lone player waits up to 100 beats, like anyone else.
 - The spec doesn't say whether the number of people is a secret. The beach's width gives it to within five, and README.md lists what else a player can work out.
-- The spec doesn't say whether one person may connect twice. Nothing stops it, so they could partner themselves, as could friends who talk outside the game.
+- The spec doesn't say whether one person may connect twice. Nothing stops it, so they could partner themselves, as could friends who talk outside the game. With five connections on a beach of one stretch, they know that every other figure is a copy. With 200 they can shut everyone out, and replace all recorded play in one tide. An Internet address may have about half of the places. A lower limit would also turn away a class or a club behind one address.
+- The spec doesn't say how to score. With three people or fewer, doubting everyone pays on average. A greater cost for wrongly doubting a person would change that.
+- The spec doesn't say which boulder or cairn `lift` and `crown` take when two are in reach. They take the nearest with a side free, even if someone is waiting at the other, which happens from about one spot in nine beside a boulder. They could prefer the one that's held, but then nobody could choose to start their own.
+- The spec doesn't say what happens when the disk hangs. The game waits for each save, so it pauses for everyone until the disk answers. A time limit doesn't help, since the store's sync can block the whole server.
 
 ## Rules that must always hold
 1. Everything a copy does, even standing still, is something that was done at a recorded moment, and the ebb can name that moment.
