@@ -161,6 +161,7 @@ fn main_with_faulty_tides() -> u8 {
 }
 
 test "a tide that panics is called off, and the next has new names" {
+  run_as_written()  // With --for, stet would blame these panics on the faults that it adds.
   sim.allow_panics(3)
   scenarios.run(main_with_faulty_tides, settings: settings_for(1s), () => expect_new_names(() => {
     expect receive_until(crowd[0], "The next tide")
