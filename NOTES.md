@@ -1,14 +1,7 @@
 # Notes
 
 ## Open questions
-- The spec doesn't say what happens when a task for two is shared with a copy. Refusing it would give the copy away, so it goes through like any other, and costs points at the ebb.
-- The spec doesn't say when a newcomer may join. A figure that appeared in mid-tide could only be a person, so newcomers wait for the next tide.
-- The spec doesn't say when a tide comes. One that came sooner to an empty beach would tell me that I'm alone, so tides keep one timetable. The price is that a lone player waits up to 100 beats, like anyone else.
-- The spec doesn't say whether the number of people is a secret. The beach's width gives it to within five, and README.md lists what else a player can work out.
-- The spec doesn't say whether one person may connect twice. Nothing stops it, so they could partner themselves, as could friends who talk outside the game. With five connections on a beach of one stretch, they know that every other figure is a copy. With 200 they can shut everyone out, and replace all recorded play in one tide. An Internet address may have about half of the places. A lower limit would also turn away a class or a club behind one address.
-- The spec doesn't say how to score. With three people or fewer, doubting everyone pays on average. A greater cost for wrongly doubting a person would change that.
-- The spec doesn't say which boulder or cairn `lift` and `crown` take when two are in reach. They take the nearest with a side free, even if someone is waiting at the other, which happens from about one spot in nine beside a boulder. They could prefer the one that's held, but then nobody could choose to start their own.
-- The spec doesn't say what happens when the disk hangs. The game waits for each save, so it pauses for everyone until the disk answers. A time limit doesn't help, since the store's sync can block the whole server.
+None.
 
 ## Rules that must always hold
 1. Everything a copy does, even standing still, is something that was done at a recorded moment, and the ebb can name that moment.
@@ -20,18 +13,23 @@
 7. The ebb tells the truth about who was who.
 
 ## Other rules
-- The beach has one stretch, with eight figures, for every five people or fewer. Copies make up the rest, so the crowd's size never tells me that I'm alone.
-- The first tide comes 10 beats after the server starts, and each later one 20 beats after an ebb. Every tide is numbered and runs its full length, even if nobody is on it.
+- The beach has one stretch, with eight figures, for every five people or fewer. Copies make up the rest, so the crowd's size never tells me that I'm alone. The beach's width may give the headcount to within five.
+- A newcomer has no figure until the next tide, since one that appeared in mid-tide could only be a person.
+- Tides keep one timetable, since one that came sooner to an empty beach would tell me that I'm alone. The first comes 10 beats after the server starts, and each later one 20 beats after an ebb. Every tide is numbered and runs its full length, even if nobody is on it.
 - Beats fall at fixed times. If the server is too busy for one, the game pauses until the next.
 - If I leave in mid-tide, my figure stands where it was until the ebb, and still counts as a person.
 - Walking is never diagonal, but for sight and reach a diagonal is one pace. Figures and things don't block the way.
 - I can carry three shells. When two figures want the same thing in a beat, the earlier name in the alphabet gets it.
 - An action that's refused uses up the beat and ends my plan. To others it looks like standing still, and it's recorded that way. A copy can be refused too, and its trace shows what it tried.
 - While I hold a boulder or a capstone, I can gesture, but can't take or stack shells.
+- A task with a copy goes through like any other, since refusing it would give the copy away. It costs points at the ebb.
+- The points are as README.md gives them, even though doubting everyone pays on average with three people or fewer.
 - I can only guess about figures that I've seen. `trace` covers everyone in the last tide that I played.
 - A visit is recorded up to its last action, and only if it had at least eight. Copies are never recorded.
 - The sea keeps the latest 200 visits, and all of the seeded examples. A recording has a tide's number and name, and nothing else about the player.
 - A tide's recordings are saved at its ebb. They're forgotten if it's cut off by a shutdown or a fault, or if they can't be saved, which is logged.
+- The game waits for each save, so a hung disk pauses it for everyone.
 - Odd and even tides have different names, so one may come back after two tides. A tide's number is saved as it comes in. If that fails and the server restarts, the number and its names may be used again.
+- One person may connect many times, and each connection counts as a person.
 - My total score, and the ebb's knowing which visits were mine (my latest 200 that were recorded), last as long as my connection.
 - A line that isn't a command is forgiven. The connection ends after a line of over 1,024 bytes, 15 minutes without typing (or 200 beats, if that's longer), 128 KB of unread output, or a minute in which my client takes none of the output that's waiting.
