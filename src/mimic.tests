@@ -1,8 +1,9 @@
 // How convincing a copy is on a new beach. Ann is a person, and Bob is a copy.
 import ./beach { Beach, Figure }
 import ./ground { Ground, Thing }
-import ./sand { Spot }
-import ./staging { seeded, stage }
+import ./memory { Fragment, Recording }
+import ./sand { Offset, Spot }
+import ./staging { longest_pause, longest_pause_in, seeded, stage }
 
 const trials = 100
 
@@ -48,4 +49,48 @@ test "a copy usually sees a task through, when it's asked to" {
   asking: List<Action> = [:take_hold(:lift), :gesture(:beckon)]
   plan = asking + List.filled(16, Action.rest)
   expect successes(plan, beach => beach.feats.size == 1) > trials / 2
+}
+
+// Lists what a copy is seen to do in a tide, on a beach where it's the only figure.
+fn left_alone(take beach: Beach, memory: Memory, seed: u64) -> List<Action> {
+  var mimic = Mimic(random.new(seed)), done = List<Action>()
+  for _ in 0..80 {
+    beach.advance([mimic.choose(View(beach, 0), memory)])
+    done.push(beach.figures[0].did)
+  }
+
+  done
+}
+
+test "a copy that holds a boulder alone waits no longer than any seeded example did" {
+  memory = seeded()
+  var beach = stage(["A#"])
+  beach.advance([:take_hold(:lift)])
+  for trial in 0..20 {
+    expect longest_pause(left_alone(beach, memory, u64(trial))) <= longest_pause_in(memory)
+  }
+}
+
+test "a copy doesn't go round the same few waits" {
+  // Eve was alone when she paused, as the copy is, and in company when she did anything.
+  in_company = Situation { company: Offset { east: 1, south: 0 }, cue: :wave }
+  fragments = [Action.gesture(:wave), :rest, :rest, :rest, :step(:east)].map(action => Fragment {
+    situation: if action is :rest { Situation {} } else { in_company },
+    action,
+  })
+
+  memory = Memory { recordings: [Recording { origin: :visit(1, "Eve"), fragments }] }
+  for beat, action in left_alone(stage(["A"]), memory, 1) {
+    expect (action is :rest) == (beat % 4 != 3)
+  }
+}
+
+// To everyone else, being refused looks like standing still.
+test "a copy with no room for its shells doesn't stand there trying to stack them" {
+  memory = seeded()
+  ann = Figure { name: "Ann", at: Spot { x: 0, y: 0 }, shells: 3 }
+  beach = Beach.arranged(stage(each(["**", "**"], ["!*", "!!"], ["^*", "*#"])).ground, [ann])
+  for trial in 0..10 {
+    expect longest_pause(left_alone(beach, memory, u64(trial))) <= longest_pause_in(memory)
+  }
 }

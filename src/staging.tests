@@ -31,3 +31,20 @@ pub fn memory_of_only(action: Action) -> Memory {
   fragment = Fragment { situation: Situation {}, action }
   Memory { recordings: [Recording { origin: :visit(1, "Eve"), fragments: [fragment] }] }
 }
+
+pub fn actions_in(recording: Recording) -> List<Action> {
+  recording.fragments.map(fragment => fragment.action)
+}
+
+// How many waits in a row these actions end with.
+pub fn final_pause(done: [Action]) -> Int {
+  done.size - 1 - (done.find_last_where(action => action is not :rest) else -1)
+}
+
+pub fn longest_pause(done: [Action]) -> Int {
+  List.filled_by(done.size, beat => final_pause(done[..beat + 1])).max() else 0
+}
+
+pub fn longest_pause_in(memory: Memory) -> Int {
+  memory.recordings.map(recording => longest_pause(actions_in(recording))).max() else 0
+}
