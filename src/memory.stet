@@ -34,6 +34,34 @@ pub spec fn Memory.has(self, at: Trace) -> Bool {
   at.recording < @recordings.size and at.beat < @recordings[at.recording].fragments.size
 }
 
+// How many waits in a row a recording has, just before this beat.
+spec fn pause_before(beat: Int, fragments: [Fragment]) -> Int {
+  claim result >= 0
+
+  if beat <= 0 or fragments.get(beat - 1)?.action != :rest { return 0 }
+  pause_before(beat - 1, fragments) + 1
+}
+
+// This is N for the Nth wait in a row in its recording, and 0 for any other moment.
+pub spec fn Memory.pause_at(self, at: Trace) -> Int {
+  if @has(at) {
+    pause_before(at.beat + 1, @recordings[at.recording].fragments)
+  } else {
+    0
+  }
+}
+
+// How many waits in a row a copy's trail ends with.
+pub spec fn Memory.final_pause(self, trail: [Trace]) -> Int {
+  last = trail.last() else return 0
+  if @records(last, :rest) { @final_pause(trail[..trail.size - 1]) + 1 } else { 0 }
+}
+
+// Each Nth wait in a row is from a moment that was at least the Nth in a row.
+pub spec fn Memory.allows_pauses(self, trail: [Trace]) -> Bool {
+  every beat, at in trail { @final_pause(trail[..beat + 1]) <= @pause_at(at) }
+}
+
 // Finds the moment that's most like `now`, give or take a whim. `previous` is what was found for
 // the beat before.
 pub fn Memory.recall(

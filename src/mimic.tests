@@ -94,3 +94,26 @@ test "a copy with no room for its shells doesn't stand there trying to stack the
     expect longest_pause(left_alone(beach, memory, u64(trial))) <= longest_pause_in(memory)
   }
 }
+
+type Shells = Int where 0 <= it <= 3
+
+// Otherwise it could go on being refused for as long as nothing changed.
+test "a copy that's alone knows just which actions would be refused" (
+  things: [Thing?; 9],
+  shells: Shells,
+  earlier: Action,
+) {
+  at = Spot { x: each(0, 8, 17), y: each(0, 4, 7) }
+  var lying = Map<Spot, Thing>()
+  for index, offset in sand.offsets_within(1) {
+    spot = at.plus(offset)
+    if things[index] is some(thing) and spot.is_on_sand(1) { lying[spot] = thing }
+  }
+
+  beach =
+    Beach.arranged(Ground.calm(lying), [Figure { name: "Ann", at, shells }]).after_beat([earlier])
+  for action in actions.all {
+    expect View(beach, 0).seems_possible(action)
+      == (beach.after_beat([action]).figures[0].refusal is none)
+  }
+}

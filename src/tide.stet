@@ -51,6 +51,11 @@ pub unique type Tide {
     if mind is :mimic(mimic) { mimic.trail.size + @beats_left == beats_per_tide }
   }
 
+  // **Pauses.** A copy never waits for longer than the visitor that it borrows from had.
+  claim every mind in @minds {
+    if mind is :mimic(mimic) { @memory.allows_pauses(mimic.trail) }
+  }
+
 // The secret, which is each seat's figure. Only claims can ask for it.
 pub spec fn Tide.people(self) -> [Size] { @seats }
 

@@ -1,5 +1,7 @@
 import ./beach { Figure }
-import ./staging { memory_of_only, seeded }
+import ./memory { Fragment }
+import ./situation { Situation }
+import ./staging { actions_in, final_pause, memory_of_only, seeded }
 
 test "a new beach looks the same, whoever is on it" (scenery: u64, secrets: u64) {
   alone = Tide(1, 1, seeded(), Luck { scenery, secrets: 0 })
@@ -84,4 +86,43 @@ test "each person's recording has their own deeds under their own name, and no c
   expect deeds.size == 2
   expect deeds.get(:visit(7, names[0])) == List.filled(80, Action.gesture(:wave))
   expect deeds.get(:visit(7, names[2])) == List.filled(80, Action.gesture(:bow))
+}
+
+type Pause = Int where 0 <= it <= 20
+type Habits = List<(Pause, Action)> where it.size <= 4
+type Visits = List<Habits> where 1 <= it.size <= 3
+
+// A visitor who nods, and then pauses before each action. Their longest pause may come last.
+fn visit_with(habits: Habits, number: Int) -> Recording {
+  var done: List<Action> = [:gesture(:nod)]
+  for (pause, action) in habits { done += List.filled(pause, Action.rest) + [action] }
+
+  fragments = List.filled_by(done.size, beat => Fragment {
+    situation: Situation { latest_age: min(final_pause(done[..beat]), situation.a_while) },
+    action: done[beat],
+  })
+
+  Recording { origin: :visit(number, "Eve"), fragments }
+}
+
+test "whatever was recorded, no copy waits on once it has stood still for as long as its lender" (
+  visits: Visits,
+  luck: Luck,
+) {
+  recordings = List.filled_by(visits.size, number => visit_with(visits[number], number))
+  var tide = Tide(0, 1, Memory { recordings }, luck), witnessed = List.filled(8, List<Action>())
+  while tide.beats_left > 0 {
+    tide.advance([])
+    for index, figure in tide.beach.figures { witnessed[index].push(figure.did) }
+  }
+
+  for index, figure in tide.ebb(1).0.figures {
+    :mimic(borrowings) = figure.truth else panic("nobody played")
+    for beat, loan in borrowings {
+      if loan.fragment.action is not :rest { continue }
+      :visit(number, _) = loan.origin else panic("there are no seeded examples")
+      expect final_pause(witnessed[index][..beat + 1])
+        <= final_pause(actions_in(recordings[number])[..loan.beat + 1])
+    }
+  }
 }
