@@ -11,6 +11,7 @@ None.
 5. At each tide I get a new name, which nobody else has, and nobody had in the tide before.
 6. A task for two takes two, and only pays if my partner was a person.
 7. The ebb tells the truth about who was who.
+8. A copy never waits for longer than the visitor that it borrows from had. Its Nth `wait` in a row comes from a moment that was at least the Nth in a row in that recording.
 
 ## Other rules
 - The beach has one stretch, with eight figures, for every five people or fewer. Copies make up the rest, so the crowd's size never tells me that I'm alone. The beach's width may give the headcount to within five.
@@ -21,6 +22,8 @@ None.
 - Walking is never diagonal, but for sight and reach a diagonal is one pace. Figures and things don't block the way.
 - I can carry three shells. When two figures want the same thing in a beat, the earlier name in the alphabet gets it.
 - An action that's refused uses up the beat and ends my plan. To others it looks like standing still, and it's recorded that way. A copy can be refused too, and its trace shows what it tried.
+- There's no fixed limit on a copy's pause, since a person could prove themselves by outwaiting it. Where no recorded wait qualifies, it does something else that was recorded.
+- A refused action counts as a beat of a copy's pause, as it does of a visitor's. A copy avoids what it can see would be refused.
 - While I hold a boulder or a capstone, I can gesture, but can't take or stack shells.
 - A task with a copy goes through like any other, since refusing it would give the copy away. It costs points at the ebb.
 - The points are as README.md gives them, even though doubting everyone pays on average with three people or fewer.

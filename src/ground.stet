@@ -4,7 +4,7 @@ import ./actions { Refusal, Task }
 import ./sand { Offset, Spot, Stretches }
 
 pub const reach = 1
-const within_reach: List<Offset> = sand.offsets_within(reach)
+pub const within_reach: List<Offset> = sand.offsets_within(reach)
 
 // These are for each stretch.
 const shells_at_flood = 20

@@ -63,24 +63,34 @@ pub spec fn Memory.allows_pauses(self, trail: [Trace]) -> Bool {
 }
 
 // Finds the moment that's most like `now`, give or take a whim. `previous` is what was found for
-// the beat before.
+// the beat before. The copy has stood still for `pause` beats, so a wait only qualifies if its
+// visitor had too.
 pub fn Memory.recall(
   self,
   now: Situation,
   previous: Trace?,
+  pause: Size,
   possible: [Action],
   edit rng: Rng,
 ) -> Trace {
   claim @has(result)
+  claim if @records(result, :rest) { @pause_at(result) > pause }
 
   follow_on = previous.map(last => Trace { ..last, beat: last.beat + 1 })
-  var best = Trace { recording: 0, beat: 0 }, lowest = Int.max_value()
+  var best: Trace? = none, lowest = Int.max_value()
   for index, recording in @recordings {
+    var waits = 0
     for beat, fragment in recording.fragments {
+      invariant waits == pause_before(beat, recording.fragments)
+
+      waits = if fragment.action is :rest { waits + 1 } else { 0 }
       candidate = Trace { recording: index, beat }
       var cost = now.difference(fragment.situation) + rng.below(whim)
       if recording.origin is :seeded(_, _) { cost += seeded_penalty }
       if follow_on == candidate { cost -= follow_on_bonus }
+
+      // This comes after the costly part, so that a beat takes as long whoever is pausing.
+      if fragment.action is :rest and waits <= pause { continue }
       if cost < lowest and not possible.has(fragment.action) { cost += impossible_penalty }
       if cost < lowest {
         best = candidate
@@ -89,5 +99,5 @@ pub fn Memory.recall(
     }
   }
 
-  best
+  best else panic("the seeded examples always offer something other than a wait")
 }

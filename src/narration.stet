@@ -1,6 +1,5 @@
 // Puts a View into words and a small map.
 import ./actions { Action, Task }
-import ./ground { Thing }
 import ./sand { Offset }
 import ./view { sight, Sighting, View }
 
@@ -37,11 +36,7 @@ fn symbol(seen: View, offset: Offset) -> Text {
   spot = seen.me.at.plus(offset)
   if spot.y < 0 { return "~" }
   if not spot.is_on_sand(seen.stretches) { return "\"" }
-  thing_at(seen, offset)?.symbol else "."
-}
-
-fn thing_at(seen: View, offset: Offset) -> Thing? {
-  seen.landmarks.first_where(landmark => landmark.offset == offset)?.thing
+  seen.thing_at(offset)?.symbol else "."
 }
 
 fn own_caption(seen: View) -> Text {
@@ -57,7 +52,7 @@ fn own_caption(seen: View) -> Text {
 
 // Names what a figure hides on the map.
 fn underfoot(seen: View, offset: Offset) -> Text {
-  thing = thing_at(seen, offset) else return ""
+  thing = seen.thing_at(offset) else return ""
   ", on {thing.symbol}"
 }
 

@@ -6,6 +6,7 @@ import ./memory { Fragment, Memory, Recording }
 import ./sand { Spot }
 import ./seeds
 import ./situation { Situation }
+import ./tide { beats_per_tide }
 
 const cast: List<Text> = ["Ann", "Bob", "Cat"]
 
@@ -27,9 +28,10 @@ pub fn stage(rows: [Str]) -> Beach {
 
 pub fn seeded() -> Memory { Memory { recordings: seeds.recordings() } }
 
+// One visit, of a whole tide. A shorter one wouldn't let a copy wait for that long.
 pub fn memory_of_only(action: Action) -> Memory {
-  fragment = Fragment { situation: Situation {}, action }
-  Memory { recordings: [Recording { origin: :visit(1, "Eve"), fragments: [fragment] }] }
+  fragments = List.filled(beats_per_tide, Fragment { situation: Situation {}, action })
+  Memory { recordings: [Recording { origin: :visit(1, "Eve"), fragments }] }
 }
 
 pub fn actions_in(recording: Recording) -> List<Action> {

@@ -53,7 +53,9 @@ pub unique type Tide {
 
   // **Pauses.** A copy never waits for longer than the visitor that it borrows from had.
   claim every mind in @minds {
-    if mind is :mimic(mimic) { @memory.allows_pauses(mimic.trail) }
+    if mind is :mimic(mimic) {
+      @memory.allows_pauses(mimic.trail) and mimic.has_kept_count(@memory)
+    }
   }
 
 // The secret, which is each seat's figure. Only claims can ask for it.

@@ -97,9 +97,13 @@ pub fn View.partner(self) -> Text? {
   )?.name
 }
 
-pub fn View.can_step(self, direction: Direction) -> Bool {
-  @me.at.plus(direction.offset).is_on_sand(@stretches)
+pub fn View.thing_at(self, offset: Offset) -> Thing? {
+  @landmarks.first_where(landmark => landmark.offset == offset)?.thing
 }
+
+fn View.is_sand(self, offset: Offset) -> Bool { @me.at.plus(offset).is_on_sand(@stretches) }
+
+pub fn View.can_step(self, direction: Direction) -> Bool { @is_sand(direction.offset) }
 
 // This is only a guess. The beach decides, and someone else may get there first.
 pub fn View.seems_possible(self, action: Action) -> Bool {
@@ -108,11 +112,17 @@ pub fn View.seems_possible(self, action: Action) -> Bool {
     :rest | :gesture(_) => true
     :step(direction) => @can_step(direction)
     :gather => has_free_hands and @me.shells < beach.max_shells and @can_reach(:shell)
-    :stack => has_free_hands and @me.shells > 0
+    :stack => has_free_hands and @me.shells > 0 and @has_room_to_stack()
     :take_hold(task) => has_free_hands and @can_reach(ground.needed_for(task))
   }
 }
 
 fn View.can_reach(self, thing: Thing) -> Bool {
   @landmarks.any(landmark => landmark.thing == thing and landmark.offset.paces() <= ground.reach)
+}
+
+fn View.has_room_to_stack(self) -> Bool {
+  ground.within_reach.any(
+    offset => @is_sand(offset) and @thing_at(offset) is none | some(:footing) | some(:waist)
+  )
 }
