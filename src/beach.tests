@@ -1,6 +1,8 @@
 import ./ground { Thing }
+import ./narration
 import ./sand { Direction }
 import ./staging { stage }
+import ./view { View }
 
 test "a figure walks until the sand ends" {
   var beach = Beach(1, 1, 1)
@@ -98,4 +100,51 @@ test "two figures at different boulders lift neither" {
   beach.advance([lift, lift])
   beach.pause(20)
   expect beach.feats == []
+}
+
+// Stages a beach where each # is what the task needs.
+fn stage_for(task: Task, rows: [Str]) -> Beach {
+  picture = rows.join("\n").replace("#", ground.needed_for(task).symbol)
+  stage(picture.lines())
+}
+
+fn Beach.sites(self) -> List<Spot?> { @figures.map(figure => figure.grip?.site) }
+
+const northern = Spot { x: 0, y: 0 }
+
+test "I join someone who holds a thing alone, though a free one is nearer" {
+  task = each(Task.all)
+  var beach = stage_for(task, ["#", "A", ".#B"])
+  beach.advance([:rest, :take_hold(task)])
+  before = View(beach, 0)
+  beach.advance([:take_hold(task), :rest])
+  expect narration.news(before, View(beach, 0))
+    .ends_with(". Bob has the other side. Stay to finish, or step away.")
+
+  beach.pause(3)
+  expect beach.feats == []
+  beach.pause(1)
+  expect beach.feats == [Feat { task, first: 0, second: 1 }]
+  expect beach.ground.at(Spot { x: 1, y: 2 }) != ground.needed_for(task)
+  expect beach.ground.at(northern) == ground.needed_for(task)
+}
+
+test "I take a free thing if the other has two holders, or is out of reach" {
+  task = each(Task.all)
+  var beach = stage_for(task, each<List<Str>>(["#", "A", "C#B"], ["#", "A", ".", "#B"]))
+  others = beach.figures.size - 1
+  beach.advance([Action.rest] + List.filled(others, Action.take_hold(task)))
+  beach.advance([Action.take_hold(task)] + List.filled(others, Action.rest))
+  expect beach.sites()[0] == northern
+}
+
+test "I join a hold that was taken earlier in the same beat, but can't foresee a later one" {
+  task = each(Task.all)
+  var beach = stage_for(task, ["A#", "..B", "..#"])
+  beach.advance([:take_hold(task), :take_hold(task)])
+  expect beach.sites() == [Spot { x: 1, y: 0 }, Spot { x: 1, y: 0 }]
+
+  var swapped = stage_for(task, ["B#", "..A", "..#"])
+  swapped.advance([:take_hold(task), :take_hold(task)])
+  expect swapped.sites() == [Spot { x: 2, y: 2 }, Spot { x: 1, y: 0 }]
 }
