@@ -130,6 +130,25 @@ spec fn is_refused_fairly(after: Figure, turn: Int, before: Beach, attempts: [Ac
   }
 }
 
+// How many others had hold of this site when a figure's turn came. The earlier ones had acted.
+spec fn holders_at_turn(site: Spot, turn: Int, before: [Figure], after: [Figure]) -> Int {
+  if not (0 <= turn < min(before.size, after.size)) { return 0 }
+  after[..turn].count(figure => figure.grip?.site == site) + before[turn + 1..].count(
+    figure => figure.grip is some(grip) and grip.site == site and not grip.is_done
+  )
+}
+
+// A figure that took hold joined someone who was alone, if it could reach anyone who was.
+spec fn has_joined(figure: Figure, turn: Int, before: Beach, after: [Figure]) -> Bool {
+  :take_hold(task) = figure.did else return true
+  every site: Spot {
+    if before.ground.offers(ground.needed_for(task), figure.at, site)
+        and holders_at_turn(site, turn, before.figures, after) == 1 {
+      figure.grip is some(grip) and holders_at_turn(grip.site, turn, before.figures, after) == 1
+    }
+  }
+}
+
 // A figure's shells and its hold follow from what it's seen to do. `work` is the most that may have
 // been added to its count of shared beats.
 spec fn has_true_hands(before: Figure, after: Figure, work: Int) -> Bool {
@@ -221,6 +240,9 @@ pub fn Beach.advance(edit self, attempts: [Action]) {
 
   // Nor is a shell, a cairn or a hold refused, unless someone else may have got there first.
   claim every index, figure in @figures { is_refused_fairly(figure, index, old self, attempts) }
+
+  // **Joining.** Nobody takes a free boulder or cairn, if they can reach one that's held alone.
+  claim every index, figure in @figures { has_joined(figure, index, old self, @figures) }
 
   // **Tasks.** A hold counts at most one beat at a time, and starts again whenever it's alone.
   claim every index, figure in @figures { has_true_hands((old @figures)[index], figure, 1) }

@@ -148,3 +148,49 @@ test "I join a hold that was taken earlier in the same beat, but can't foresee a
   swapped.advance([:take_hold(task), :take_hold(task)])
   expect swapped.sites() == [Spot { x: 2, y: 2 }, Spot { x: 1, y: 0 }]
 }
+
+// A plain model of which thing a figure takes hold of. `held` has what each figure holds now.
+fn site_by_the_rules(at: Spot, candidates: [Spot], held: [Spot?]) -> Spot? {
+  in_reach = candidates.filter(site => (site.x - at.x).abs() <= 1 and (site.y - at.y).abs() <= 1)
+  held_alone = in_reach.filter(site => held.count(hold => hold == site) == 1)
+  free = in_reach.filter(site => not held.has(site))
+  wanted = if held_alone.is_empty() { free } else { held_alone }
+  wanted.min_by(site => ((site.x - at.x).abs() + (site.y - at.y).abs(), site.y, site.x))
+}
+
+test "in a crowd, each figure takes hold of what a plain model says" (seed: u64) {
+  var rng = random.new(seed), things = Map<Spot, Thing>()
+  for thing in [Thing.boulder, :boulder, :boulder, :cairn, :cairn, :cairn] {
+    things[Spot { x: rng.below(3), y: rng.below(3) }] = thing
+  }
+
+  var figures = List.filled_by(6, index => Figure {
+    name: "{index}",
+    at: Spot { x: rng.below(3), y: rng.below(3) },
+  })
+
+  choices: List<Action> = [lift, lift, :take_hold(:crown), :take_hold(:crown), :rest, :rest]
+  for _ in 0..30 {
+    // What's finished is replaced at once, as when a boulder washes up where one has just been.
+    var beach = Beach.arranged(Ground.calm(things), figures)
+    attempts = figures.map(_ => if rng.chance(0.1) {
+      Action.step(Direction.all[rng.below(4)])
+    } else {
+      choices[rng.below(choices.size)]
+    })
+
+    beach.advance(attempts)
+    var held: List<Spot?> =
+      figures.map(figure => if figure.grip?.is_done == false { figure.grip?.site } else { none })
+    for turn, figure in figures {
+      if beach.figures[turn].at != figure.at { held[turn] = none }
+      if attempts[turn] is :take_hold(task) and held[turn] is none {
+        candidates = things.keys().filter(site => things[site] == ground.needed_for(task))
+        held[turn] = site_by_the_rules(figure.at, candidates, held)
+      }
+    }
+
+    expect beach.sites() == held
+    figures = beach.figures
+  }
+}
