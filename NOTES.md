@@ -12,6 +12,7 @@ None.
 6. A task for two takes two, and only pays if my partner was a person.
 7. The ebb tells the truth about who was who.
 8. A copy never waits for longer than the visitor that it borrows from had. Its Nth `wait` in a row comes from a moment that was at least the Nth in a row in that recording.
+9. I never take a free boulder when I can reach one that someone holds alone, and likewise for cairns.
 
 ## Other rules
 - The beach has one stretch, with eight figures, for every five people or fewer. Copies make up the rest, so the crowd's size never tells me that I'm alone. The beach's width may give the headcount to within five.
@@ -24,6 +25,7 @@ None.
 - An action that's refused uses up the beat and ends my plan. To others it looks like standing still, and it's recorded that way. A copy can be refused too, and its trace shows what it tried.
 - There's no fixed limit on a copy's pause, since a person could prove themselves by outwaiting it. Where no recorded wait qualifies, it does something else that was recorded.
 - A refused action counts as a beat of a copy's pause, as it does of a visitor's. A copy avoids what it can see would be refused.
+- `lift` and `crown` go by the holds as they are at my turn, so one taken earlier in the same beat counts. Those who have just finished a task hold nothing. Among several things that would do, I take the one that's fewest steps away, then the northernmost, then the westernmost.
 - While I hold a boulder or a capstone, I can gesture, but can't take or stack shells.
 - A task with a copy goes through like any other, since refusing it would give the copy away. It costs points at the ebb.
 - The points are as README.md gives them, even though doubting everyone pays on average with three people or fewer.

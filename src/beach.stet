@@ -2,7 +2,7 @@
 // figures are copies, so the rules can't treat them differently.
 import random
 import ./actions { Action, Refusal, Task }
-import ./ground { Ground, is_in_reach }
+import ./ground { Ground, is_in_reach, needed_for }
 import ./names
 import ./sand { Spot, Stretches }
 
@@ -101,7 +101,7 @@ spec fn can_handle(
 }
 
 spec fn holders_of(site: Spot, figures: [Figure]) -> Int {
-  figures.count(figure => figure.grip?.site == site)
+  figures.count(figure => figure.grip is some(grip) and grip.site == site and not grip.is_done)
 }
 
 // Whether someone whose turn is earlier tries to use their hands in reach of this spot.
@@ -133,19 +133,36 @@ spec fn is_refused_fairly(after: Figure, turn: Int, before: Beach, attempts: [Ac
 // How many others had hold of this site when a figure's turn came. The earlier ones had acted.
 spec fn holders_at_turn(site: Spot, turn: Int, before: [Figure], after: [Figure]) -> Int {
   if not (0 <= turn < min(before.size, after.size)) { return 0 }
-  after[..turn].count(figure => figure.grip?.site == site) + before[turn + 1..].count(
-    figure => figure.grip is some(grip) and grip.site == site and not grip.is_done
-  )
+  after[..turn].count(figure => figure.grip?.site == site) + holders_of(site, before[turn + 1..])
 }
 
 // A figure that took hold joined someone who was alone, if it could reach anyone who was.
 spec fn has_joined(figure: Figure, turn: Int, before: Beach, after: [Figure]) -> Bool {
   :take_hold(task) = figure.did else return true
   every site: Spot {
-    if before.ground.offers(ground.needed_for(task), figure.at, site)
+    if before.ground.offers(needed_for(task), figure.at, site)
         and holders_at_turn(site, turn, before.figures, after) == 1 {
       figure.grip is some(grip) and holders_at_turn(grip.site, turn, before.figures, after) == 1
     }
+  }
+}
+
+// Whether a figure joined someone only depends on where it and the earlier figures have hold.
+proof fn earlier_holds_decide(turn: Size, before: [Figure], one: [Figure], other: [Figure]) {
+  require turn <= one.size and one.size == other.size
+  require every index in 0..turn { one[index].grip?.site == other[index].grip?.site }
+  claim every site: Spot {
+    holders_at_turn(site, turn, before, one) == holders_at_turn(site, turn, before, other)
+  }
+}
+
+// When the turn comes of a figure with free hands, the holders are those of the beach as it is.
+proof fn holders_are_current(turn: Size, before: [Figure], now: [Figure]) {
+  require turn < now.size and now.size == before.size and (now[turn].grip?.is_done else true)
+  require every index in 0..turn { now[index].grip?.is_done != true }
+  require every index in turn..now.size { now[index] == before[index] }
+  claim every site: Spot {
+    holders_at_turn(site, turn, before, now) == holders_of(site, now)
   }
 }
 
@@ -297,6 +314,7 @@ fn Beach.take_turns(edit self, attempts: [Action]) {
   }
 
   claim every index, figure in @figures { is_refused_fairly(figure, index, old self, attempts) }
+  claim every index, figure in @figures { has_joined(figure, index, old self, @figures) }
 
   claim every index, figure in @figures { has_true_hands((old @figures)[index], figure, 0) }
 
@@ -309,15 +327,40 @@ fn Beach.take_turns(edit self, attempts: [Action]) {
       }
     }
 
+    invariant every spot: Spot {
+      if (old @ground).at(spot) is some(:boulder) | some(:cairn) {
+        @ground.at(spot) == (old @ground).at(spot)
+      }
+    }
+
+    invariant every index in turn..@figures.size { @figures[index] == (old @figures)[index] }
+    invariant every index in 0..turn { @figures[index].grip?.is_done != true }
+    invariant every index in 0..turn { has_joined(@figures[index], index, old self, @figures) }
+
+    spec waiting = @figures
     held = held_sites(@figures)
     @figures[turn].attempt(action, edit @ground, held)
+    prove every index in 0..turn { has_joined(@figures[index], index, old self, @figures) } by {
+      earlier_holds_decide(index, old @figures, waiting, @figures)
+    }
+
+    prove if @figures[turn].did is :take_hold(_) {
+      has_joined(@figures[turn], turn, old self, @figures)
+    } by {
+      holders_are_current(turn, old @figures, waiting)
+      earlier_holds_decide(turn, old @figures, waiting, @figures)
+    }
   }
 }
 
+// A finished grip holds nothing, even if a new boulder has washed up at its site.
 fn held_sites(figures: [Figure]) -> List<Spot> {
   claim every site: Spot { result.count_of(site) == holders_of(site, figures) }
 
-  figures.filter_map(figure => figure.grip?.site)
+  figures.filter_map(figure => {
+    grip = try figure.grip
+    if grip.is_done { none } else { grip.site }
+  })
 }
 
 // Counts a beat of work for a figure that has a partner. The later of the two finishes the task.
@@ -377,6 +420,21 @@ fn Figure.attempt(edit self, action: Action, edit ground: Ground, held: [Spot]) 
   claim if needs_hands(action) {
     (@refusal is none) == any spot: Spot {
       can_handle(old self, action, old ground, spot, held.count_of(spot))
+    }
+  }
+
+  claim @grip?.is_done != true
+  claim if @did is :take_hold(task) {
+    ((old @grip)?.is_done else true) and every site: Spot {
+      if (old ground).offers(needed_for(task), @at, site) and held.count_of(site) == 1 {
+        @grip is some(grip) and held.count_of(grip.site) == 1
+      }
+    }
+  }
+
+  claim every spot: Spot {
+    if (old ground).at(spot) is some(:boulder) | some(:cairn) {
+      ground.at(spot) == (old ground).at(spot)
     }
   }
 

@@ -149,6 +149,14 @@ test "I join a hold that was taken earlier in the same beat, but can't foresee a
   expect swapped.sites() == [Spot { x: 2, y: 2 }, Spot { x: 1, y: 0 }]
 }
 
+test "I join someone at a cairn that was only finished in the same beat" {
+  staged = stage(["A2.", "B.C", "..^"])
+  var beach =
+    Beach.arranged(staged.ground, staged.figures.map(figure => Figure { ..figure, shells: 1 }))
+  beach.advance([:stack, :take_hold(:crown), :take_hold(:crown)])
+  expect beach.sites()[2] == Spot { x: 1, y: 0 }
+}
+
 // A plain model of which thing a figure takes hold of. `held` has what each figure holds now.
 fn site_by_the_rules(at: Spot, candidates: [Spot], held: [Spot?]) -> Spot? {
   in_reach = candidates.filter(site => (site.x - at.x).abs() <= 1 and (site.y - at.y).abs() <= 1)

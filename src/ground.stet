@@ -116,7 +116,8 @@ pub fn Ground.stack(edit self, from: Spot) {
   }
 }
 
-// Finds somewhere to do a task. `held` has a spot once for each figure that has hold of it.
+// Finds somewhere to do a task, with someone who is waiting if it can. `held` has a spot once for
+// each figure that has hold of it.
 pub fn Ground.site_for(self, task: Task, from: Spot, held: [Spot]) -> Spot {
   claim if succeeds {
     @offers(needed_for(task), from, result) and held.count_of(result) < 2
@@ -126,7 +127,17 @@ pub fn Ground.site_for(self, task: Task, from: Spot, held: [Spot]) -> Spot {
     }
   }
 
-  @nearest(from, near => @at(near) == needed_for(task) and held.count(spot => spot == near) < 2)
+  claim if succeeds {
+    every site: Spot {
+      if @offers(needed_for(task), from, site) and held.count_of(site) == 1 {
+        held.count_of(result) == 1
+      }
+    }
+  }
+
+  thing = needed_for(task)
+  @nearest(from, near => @at(near) == thing and held.count(spot => spot == near) == 1)
+    else @nearest(from, near => @at(near) == thing and not held.has(near))
     else fail match task {
       :lift => Refusal.no_boulder
       :crown => Refusal.no_cairn

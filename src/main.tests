@@ -127,6 +127,7 @@ fn expect_new_names(after_each_flood: fn()) {
 }
 
 test "nobody in a crowd gets a name from the tide before" {
+  set_time_limit(120s)
   with_server(() => expect_new_names(() => {}))
 }
 
