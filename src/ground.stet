@@ -36,9 +36,9 @@ pub fn Ground.new(stretches: Stretches, seed: u64) -> Ground {
   ground
 }
 
-// One stretch with just these things, on which nothing washes up.
-pub fn Ground.calm(take things: Map<Spot, Thing>) -> Ground {
-  Ground { stretches: 1, things, waves: none }
+// A beach with just these things, on which nothing washes up.
+pub fn Ground.calm(take things: Map<Spot, Thing>, stretches: Stretches = 1) -> Ground {
+  Ground { stretches, things, waves: none }
 }
 
 pub fn Ground.at(self, spot: Spot) -> Thing? { @things.get(spot) }

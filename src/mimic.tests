@@ -2,8 +2,9 @@
 import ./beach { Beach, Figure }
 import ./ground { Ground, Thing }
 import ./memory { Fragment, Recording }
+import ./narration { news, picture }
 import ./sand { Offset, Spot }
-import ./staging { longest_pause, longest_pause_in, seeded, stage }
+import ./staging { longest_pause, longest_pause_in, moved, seeded, stage }
 
 const trials = 100
 
@@ -115,5 +116,52 @@ test "a copy that's alone knows just which actions would be refused" (
   for action in actions.all {
     expect View(beach, 0).seems_possible(action)
       == (beach.after_beat([action]).figures[0].refusal is none)
+  }
+}
+
+// Ann is 5 paces from the west end, with one shell 2 east of her.
+const by_a_shell: List<Str> = ["", "", "....B", ".....A.*", "", "......C"]
+
+// Plays a beat in which Ann is a copy, and returns what a person in her place would be shown.
+fn shown(edit beach: Beach, edit ann: Mimic, memory: Memory, others: [Action]) -> Text {
+  before = View(beach, 0)
+  beach.advance([ann.choose(before, memory)] + others)
+  news(before, View(beach, 0)) + picture(View(beach, 0))
+}
+
+test "copies in different places choose the same moments, while they'd be shown the same" {
+  memory = seeded()
+  (x, stretches) = each((12, 1), (25, 2))
+  var rng = random.new(1), shells_fetched = 0
+  for luck in 0..20 {
+    var here = stage(by_a_shell), there = moved(stage(by_a_shell), x - 5, stretches)
+    var one = Mimic(random.new(luck)), other = Mimic(random.new(luck))
+    for _ in 0..40 {
+      others = List.filled_by(2, _ => if rng.chance(0.9) {
+        Action.rest
+      } else {
+        actions.all[rng.below(actions.all.size)]
+      })
+
+      is_alike =
+        shown(edit here, edit one, memory, others) == shown(edit there, edit other, memory, others)
+      expect one.trail == other.trail
+      if not is_alike { break }
+      if here.figures[0].did is :gather { shells_fetched += 1 }
+    }
+  }
+
+  expect shells_fetched > 10
+}
+
+test "a view is the same wherever the map is, even with a hold" {
+  var here = stage(["", ".....A#B"])
+  (x, stretches) = each((3, 1), (12, 1), (14, 1), (5, 2), (25, 2))
+  var there = moved(here, x - 5, stretches)
+  for _ in 0..6 {
+    expect picture(View(here, 0)) == picture(View(there, 0))
+    expect View(here, 0) == View(there, 0)
+    here.advance([:take_hold(:lift), :take_hold(:lift)])
+    there.advance([:take_hold(:lift), :take_hold(:lift)])
   }
 }

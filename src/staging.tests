@@ -3,7 +3,7 @@ import ./actions { Action }
 import ./beach { Beach, Figure }
 import ./ground { Ground, Thing }
 import ./memory { Fragment, Memory, Recording }
-import ./sand { Spot }
+import ./sand { Offset, Spot, Stretches }
 import ./seeds
 import ./situation { Situation }
 import ./tide { beats_per_tide }
@@ -24,6 +24,21 @@ pub fn stage(rows: [Str]) -> Beach {
   }
 
   Beach.arranged(Ground.calm(things), figures.sorted_by(figure => figure.name))
+}
+
+// Moves everything on a staged beach this many paces east, onto a beach of this width.
+pub fn moved(beach: Beach, east: Int, stretches: Stretches) -> Beach {
+  shift = Offset { east, south: 0 }
+  var things = Map<Spot, Thing>()
+  for x in 0..sand.stretch_width {
+    for y in 0..sand.depth {
+      spot = Spot { x, y }
+      if beach.ground.at(spot) is some(thing) { things[spot.plus(shift)] = thing }
+    }
+  }
+
+  figures = beach.figures.map(figure => Figure { ..figure, at: figure.at.plus(shift) })
+  Beach.arranged(Ground.calm(things, stretches), figures)
 }
 
 pub fn seeded() -> Memory { Memory { recordings: seeds.recordings() } }
