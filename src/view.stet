@@ -24,6 +24,11 @@ pub data View {
 
 spec fn is_within_three(a: Spot, b: Spot) -> Bool { -3 <= a.x - b.x <= 3 and -3 <= a.y - b.y <= 3 }
 
+spec fn others_near(here: Spot, beach: Beach, figure: Int) -> [Int] {
+  range_list(0, beach.figures.size)
+    .filter(index => index != figure and is_within_three(here, beach.figures[index].at))
+}
+
 // A sighting gives a figure's true name, place, action and hold.
 spec fn is_sighting_of(seen: Sighting, other: Figure, me: Figure) -> Bool {
   seen.name == other.name
@@ -46,8 +51,7 @@ pub fn View.new(beach: Beach, figure: Size) -> View {
 
   // **Sight.** I see just the others who are within three paces, each once and as they really are.
   spec here = beach.figures[figure].at
-  spec nearby = range_list(0, beach.figures.size)
-    .filter(index => index != figure and is_within_three(here, beach.figures[index].at))
+  spec nearby = others_near(here, beach, figure)
   claim result.others.size == nearby.size
   claim every place, seen in result.others {
     is_sighting_of(seen, beach.figures[nearby[place]], result.me)
@@ -88,6 +92,58 @@ pub fn View.new(beach: Beach, figure: Size) -> View {
   })
 
   View { stretches: beach.ground.stretches, me, others, landmarks }
+}
+
+// Whether `a` lies the same way from the first of these places as `b` does from the second.
+spec fn lie_alike(a: Spot, b: Spot, from: (Spot, Spot)) -> Bool {
+  a.x - from.0.x == b.x - from.1.x and a.y - from.0.y == b.y - from.1.y
+}
+
+spec fn stand_alike(a: Figure, b: Figure, from: (Spot, Spot)) -> Bool {
+  a.name == b.name and a.did == b.did and lie_alike(a.at, b.at, from) and match (a.grip, b.grip) {
+    (some(one), some(other)) => one.task == other.task
+      and one.is_done == other.is_done
+      and lie_alike(one.site, other.site, from)
+    (none, none) => true
+    else => false
+  }
+}
+
+// **Sight.** A view is the same in any two places, on beaches of any widths, that have the same
+// sand, things and figures within three paces. So a copy can't go by where it is.
+pub proof fn a_view_has_no_place(a: Beach, b: Beach, figure: (Size, Size)) {
+  require figure.0 < a.figures.size and figure.1 < b.figures.size
+
+  spec me = (a.figures[figure.0], b.figures[figure.1])
+  spec from = (me.0.at, me.1.at)
+
+  require stand_alike(me.0, me.1, from)
+    and me.0.shells == me.1.shells
+    and me.0.refusal == me.1.refusal
+
+  spec nearby = (others_near(from.0, a, figure.0), others_near(from.1, b, figure.1))
+
+  require nearby.0.size == nearby.1.size
+  require every place in 0..nearby.0.size {
+    stand_alike(a.figures[nearby.0[place]], b.figures[nearby.1[place]], from)
+  }
+
+  require every east in -3..=3 {
+    every south in -3..=3 {
+      sand.covers(a.ground.stretches, from.0.x + east, from.0.y + south)
+        == sand.covers(b.ground.stretches, from.1.x + east, from.1.y + south)
+    }
+  }
+
+  require every one: Spot {
+    every other: Spot {
+      if is_within_three(from.0, one) and lie_alike(one, other, from) {
+        a.ground.at(one) == b.ground.at(other)
+      }
+    }
+  }
+
+  claim View(a, figure.0) == View(b, figure.1)
 }
 
 // Returns the name of whoever is working on a task with me.
