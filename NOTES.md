@@ -13,6 +13,7 @@ None.
 7. The ebb tells the truth about who was who.
 8. A copy never waits for longer than the visitor that it borrows from had. Its Nth `wait` in a row comes from a moment that was at least the Nth in a row in that recording.
 9. I never take a free boulder when I can reach one that someone holds alone, and likewise for cairns.
+10. A copy goes by no more than a person in its place would know. That leaves out where it is and how wide the beach is, beyond the edges that are in sight.
 
 ## Other rules
 - The beach has one stretch, with eight figures, for every five people or fewer. Copies make up the rest, so the crowd's size never tells me that I'm alone. The beach's width may give the headcount to within five.

@@ -33,16 +33,15 @@ fn symbol(seen: View, offset: Offset) -> Text {
     return other.name.first_bytes(1)
   }
 
-  spot = seen.me.at.plus(offset)
-  if spot.y < 0 { return "~" }
-  if not spot.is_on_sand(seen.stretches) { return "\"" }
+  if offset.south < -seen.margins.north { return "~" }
+  if not seen.is_sand(offset) { return "\"" }
   seen.thing_at(offset)?.symbol else "."
 }
 
 fn own_caption(seen: View) -> Text {
   shells = seen.me.shells.with_noun("shell", "shells")
-  holding = if seen.me.grip is some(grip) and not grip.is_done {
-    ", holding {burden(grip.task)}"
+  holding = if seen.me.hold is some(hold) and not hold.is_done {
+    ", holding {burden(hold.task)}"
   } else {
     ""
   }

@@ -135,7 +135,9 @@ test "two people who find each other are paid at each ebb" {
     var current = Tide(2, number, memory_of_only(:rest), Luck { scenery: u64(number), secrets: 1 })
     shore.flood(edit tx, number, party, current.views())
     for seat, seen in current.views() {
-      shore.obey(party[seat], route(seen.me.at, first_boulder(current)) + "lift")
+      me = current.beach.figures.first_where(figure => figure.name == seen.me.name)
+        else panic("each seat has a figure")
+      shore.obey(party[seat], route(me.at, first_boulder(current)) + "lift")
     }
 
     while current.beats_left > 0 {

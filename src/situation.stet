@@ -69,8 +69,8 @@ fn nearest(seen: View, kinds: [Thing]) -> Offset? {
 }
 
 fn hands_in(seen: View) -> Hands {
-  grip = seen.me.grip else return :free
-  if grip.is_done { :finished } else if seen.partner() is none { :waiting } else { :working }
+  hold = seen.me.hold else return :free
+  if hold.is_done { :finished } else if seen.partner() is none { :waiting } else { :working }
 }
 
 // Returns 0 for the same situation, and more the less alike they are. What others would notice
