@@ -2,7 +2,7 @@
 // sees, so no connection can reach the secret.
 import shared_state
 import tasks
-import ./archive { database }
+import ./archive { Archive, database }
 import ./shore { Party, Shared, Shore }
 import ./tide { Luck, Tide }
 
@@ -55,6 +55,11 @@ fn play_tide(number: Int, party: Party, pulse: Pulse) -> Bool {
 
   claim before Shore.ebb(_, _, seated, ebb) {
     seated == party and last Tide.ebb returned (revealed, _) and revealed == ebb.value
+  }
+
+  // **Sight.** Copies are given all that the sea remembers, whatever the party's size.
+  claim before Tide.new(_, _, memory, _) {
+    last Archive.memory returned remembered and identical(remembered, memory)
   }
 
   luck = Luck { scenery: new_seed(), secrets: new_seed() }

@@ -64,6 +64,9 @@ pub spec fn Tide.people(self) -> [Size] { @seats }
 // The crowd grows a stretch at a time, so its size doesn't tell anyone that they're alone.
 fn stretches_for(people: Headcount) -> Stretches { max(people.ceil_div(people_per_stretch), 1) }
 
+// Stream 0 is for the lots.
+fn new_mimic(secrets: u64, figure: Size) -> Mimic { Mimic(random.stream(secrets, figure + 1)) }
+
 // The figures are named and placed first. Then people draw lots for them, and copies get the rest.
 pub fn Tide.new(people: Headcount, number: Int, take memory: Memory, luck: Luck) -> Tide {
   // **Secrecy.** The names, the places and the size of the crowd don't depend on who is who.
@@ -73,15 +76,22 @@ pub fn Tide.new(people: Headcount, number: Int, take memory: Memory, luck: Luck)
   claim result.people().size == people and 8 * people <= 5 * result.beach.figures.size
   claim result.beats_left == 80
 
+  // **Sight.** A copy starts with its own luck and all the recordings, and with nothing that comes
+  // from its place or the beach's width.
+  claim result.memory == old memory
+  claim every figure, mind in result.minds {
+    if mind is :mimic(mimic) { identical(mimic, new_mimic(luck.secrets, figure)) }
+  }
+
   beach = Beach(stretches_for(people), number, luck.scenery)
   var rng = random.new(luck.secrets)
-  whims = List.filled_by(beach.figures.size, _ => random.new(rng.next()))
-  var minds = whims.map(whim => Mind.mimic(Mimic(whim)))
+  var minds =
+    List.filled_by(beach.figures.size, figure => Mind.mimic(new_mimic(luck.secrets, figure)))
   var seats: List<Size> = List.filled_by(beach.figures.size, figure => figure)
   rng.shuffle(edit seats)
   seats.truncate(people)
   for seat, figure in seats {
-    minds[figure] = :person(seat, Recorder(View(beach, figure)), Mimic(whims[figure]))
+    minds[figure] = :person(seat, Recorder(View(beach, figure)), new_mimic(luck.secrets, figure))
   }
 
   Tide { beach, memory, minds, seats }
