@@ -57,6 +57,14 @@ fn play_tide(number: Int, party: Party, pulse: Pulse) -> Bool {
     seated == party and last Tide.ebb returned (revealed, _) and revealed == ebb.value
   }
 
+  // **Secrecy.** The scenery and the lots each get a draw of their own, unchanged, so that neither
+  // seed says anything about the other.
+  claim before Tide.new(_, _, _, seeds) {
+    new_seed.calls.size == 2
+      and new_seed.calls[0].result == seeds.scenery
+      and new_seed.calls[1].result == seeds.secrets
+  }
+
   // **Sight.** Copies are given all that the sea remembers, whatever the party's size.
   claim before Tide.new(_, _, memory, _) {
     last Archive.memory returned remembered and identical(remembered, memory)
@@ -87,4 +95,9 @@ fn play_tide(number: Int, party: Party, pulse: Pulse) -> Bool {
   true
 }
 
-fn new_seed() -> u64 { Random.bytes(8).load_le64(0) }
+fn new_seed() -> u64 {
+  // **Secrecy.** A seed is eight fresh bytes from the system.
+  claim last Random.bytes(8) returned drawn and drawn.le64(0) == result
+
+  Random.bytes(8).load_le64(0)
+}

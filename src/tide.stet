@@ -64,6 +64,20 @@ pub spec fn Tide.people(self) -> [Size] { @seats }
 // The crowd grows a stretch at a time, so its size doesn't tell anyone that they're alone.
 fn stretches_for(people: Headcount) -> Stretches { max(people.ceil_div(people_per_stretch), 1) }
 
+// Returns each seat's figure.
+fn draw_lots(people: Size, figures: Size, secrets: u64) -> List<Size> {
+  claim result.size == min(people, figures) and every figure in result { figure < figures }
+  claim every later in 0..result.size {
+    every earlier in 0..later { result[earlier] != result[later] }
+  }
+
+  var rng = random.stream(secrets, 0)
+  var seats: List<Size> = List.filled_by(figures, figure => figure)
+  rng.shuffle(edit seats)
+  seats.truncate(people)
+  seats
+}
+
 // Stream 0 is for the lots.
 fn new_mimic(secrets: u64, figure: Size) -> Mimic { Mimic(random.stream(secrets, figure + 1)) }
 
@@ -71,6 +85,9 @@ fn new_mimic(secrets: u64, figure: Size) -> Mimic { Mimic(random.stream(secrets,
 pub fn Tide.new(people: Headcount, number: Int, take memory: Memory, luck: Luck) -> Tide {
   // **Secrecy.** The names, the places and the size of the crowd don't depend on who is who.
   claim identical(result.beach, Beach(stretches_for(people), number, luck.scenery))
+
+  // Nor do the lots depend on the scenery.
+  claim result.people() == draw_lots(people, result.beach.figures.size, luck.secrets)
 
   // Everyone gets a figure, and at least three figures in eight are copies.
   claim result.people().size == people and 8 * people <= 5 * result.beach.figures.size
@@ -84,12 +101,9 @@ pub fn Tide.new(people: Headcount, number: Int, take memory: Memory, luck: Luck)
   }
 
   beach = Beach(stretches_for(people), number, luck.scenery)
-  var rng = random.new(luck.secrets)
   var minds =
     List.filled_by(beach.figures.size, figure => Mind.mimic(new_mimic(luck.secrets, figure)))
-  var seats: List<Size> = List.filled_by(beach.figures.size, figure => figure)
-  rng.shuffle(edit seats)
-  seats.truncate(people)
+  seats = draw_lots(people, beach.figures.size, luck.secrets)
   for seat, figure in seats {
     minds[figure] = :person(seat, Recorder(View(beach, figure)), new_mimic(luck.secrets, figure))
   }
