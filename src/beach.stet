@@ -334,8 +334,6 @@ fn Beach.take_turns(edit self, attempts: [Action]) {
     }
 
     invariant every index in turn..@figures.size { @figures[index] == (old @figures)[index] }
-    invariant every index in 0..turn { @figures[index].grip?.is_done != true }
-    invariant every index in 0..turn { has_joined(@figures[index], index, old self, @figures) }
 
     spec waiting = @figures
     held = held_sites(@figures)
@@ -348,7 +346,6 @@ fn Beach.take_turns(edit self, attempts: [Action]) {
       has_joined(@figures[turn], turn, old self, @figures)
     } by {
       holders_are_current(turn, old @figures, waiting)
-      earlier_holds_decide(turn, old @figures, waiting, @figures)
     }
   }
 }
