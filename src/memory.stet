@@ -90,8 +90,8 @@ pub fn Memory.recall(
       if follow_on == candidate { cost -= follow_on_bonus }
 
       // This comes after the costly part, so that a beat takes as long whoever is pausing.
-      if fragment.action is :rest and waits <= pause { continue }
-      if cost < lowest and not possible.has(fragment.action) { cost += impossible_penalty }
+      if cost >= lowest or (fragment.action is :rest and waits <= pause) { continue }
+      if not possible.has(fragment.action) { cost += impossible_penalty }
       if cost < lowest {
         best = candidate
         lowest = cost
