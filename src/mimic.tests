@@ -96,6 +96,17 @@ test "a copy with no room for its shells doesn't stand there trying to stack the
   }
 }
 
+test "a refusal doesn't let a copy begin its pause again" (seed: u64) {
+  fragments =
+    [Action.rest, :step(:north)].map(action => Fragment { situation: Situation {}, action })
+  memory = Memory { recordings: [Recording { origin: :visit(1, "Eve"), fragments }] }
+  var beach = stage(["A"]), ann = Mimic(random.new(seed))
+  for expected in [Action.rest, :step(:north), :step(:north)] {
+    expect ann.choose(View(beach, 0), memory) == expected
+    beach.advance([expected])
+  }
+}
+
 type Shells = Int where 0 <= it <= 3
 
 // Otherwise it could go on being refused for as long as nothing changed.
