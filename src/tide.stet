@@ -172,6 +172,9 @@ pub fn Tide.advance(edit self, choices: [Action?]) {
 
   var attempts = List<Action>()
   for figure in 0..@minds.size {
+    // Nobody changes seats. Without this, the proof of that takes a long search.
+    invariant every index, mind in @minds { mind.seat() == (old @minds)[index].seat() }
+
     attempts.push(@minds[figure].choose(View(@beach, figure), choices, @memory))
   }
 
@@ -179,6 +182,10 @@ pub fn Tide.advance(edit self, choices: [Action?]) {
   @tried = proof_only(attempts)
   @beats_left -= 1
   for figure in @seats { @minds[figure].note(View(@beach, figure)) }
+}
+
+spec fn Mind.seat(self) -> Size? {
+  if self is :person(seat, _, _) { seat } else { none }
 }
 
 fn Mind.choose(edit self, seen: View, choices: [Action?], memory: Memory) -> Action {
