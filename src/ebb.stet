@@ -61,14 +61,22 @@ fn mannerisms(borrowings: [Borrowing], own: [Origin]) -> List<Text> {
   }
 
   for gesture in Gesture.all {
-    credits =
-      lenders(borrowings, action => action == :gesture(gesture)).map(origin => credit(origin, own))
-    if not credits.is_empty() {
-      lines.push("  its {gesture.name}: from {Set.of(credits).keys().join(", ")}")
+    origins = lenders(borrowings, action => action == :gesture(gesture))
+    if main_credit(origins, own) is some(source) {
+      lines.push("  its {gesture.name}: from {source}")
     }
   }
 
   lines
+}
+
+// Names the source that's listed most, or the first among equals, and counts the others. If any are
+// the reader's own visits, it chooses among those.
+fn main_credit(origins: [Origin], own: [Origin]) -> Text? {
+  sources = Set.of(origins).keys()
+  chosen = try sources.max_by(source => (own.has(source), origins.count(other => other == source)))
+  named = credit(chosen, own)
+  if sources.size == 1 { named } else { "{named} and {sources.size - 1} more" }
 }
 
 fn lenders(borrowings: [Borrowing], is_wanted: fn(Action) -> Bool) -> List<Origin> {
