@@ -33,6 +33,10 @@ pub const help = """
     help        this list
     quit        go home
   At the ebb, a task pays if your partner was a person, and costs you if not.
+  Guesses pay by the odds. If P of the N other figures are people and C copies:
+    trust       earns 10 x C / N if right, and costs 10 x P / N if wrong
+    doubt       earns 10 x P / N if right, and costs 10 x C / N if wrong
+  Each guess is rounded against you, and a wrong one costs at least 1.
   On the map: @ you  * shell  1 2 ^ a growing cairn
               ! crowned  # boulder  ~ sea  " dunes
   """

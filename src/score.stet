@@ -4,21 +4,48 @@ import ./ebb { Ebb, Unmasked }
 const per_shell = 1
 const per_task_with_person = 10
 const per_task_with_copy = -5
-const per_right_guess = 3
-const per_wrong_guess = -5
+const guess_stake = 10  // how far apart a right guess and a wrong one are, before rounding
 
 pub table Guess | noun: Str {
   trust         | "a person"
   doubt         | "a copy"
 }
 
+// How many of a tide's figures are people and how many are copies, not counting the guesser's.
+pub data Odds { people: Size, copies: Size }
+
+pub fn Odds.new(revealed: Ebb, guesser: Str) -> Odds {
+  Odds {
+    people: revealed.figures.count(figure => figure.name != guesser and figure.truth is :person),
+    copies: revealed.figures.count(figure => figure.name != guesser and figure.truth is :mimic(_)),
+  }
+}
+
+// The likelier a guess was to be right, the less it pays and the more it costs.
+pub fn Odds.points(self, guess: Guess, is_right: Bool) -> Int {
+  require @people + @copies > 0
+
+  share = match (guess, is_right) {
+    (:trust, true) => @copies
+    (:trust, false) => -@people
+    (:doubt, true) => @people
+    (:doubt, false) => -@copies
+  }
+
+  points = (guess_stake * share).floor_div(@people + @copies)
+  if is_right { points } else { min(points, -1) }
+}
+
+// A guess about this figure, and what it earned.
+pub data Marked { name: Text, points: Int }
+
 // A partner is listed once for each task.
 pub data Score {
   stacked: Int,
   real_partners: List<Text>,
   false_partners: List<Text>,
-  guessed_right: List<Text>,
-  guessed_wrong: List<Text>,
+  guessed_right: List<Marked>,
+  guessed_wrong: List<Marked>,
 }
 
 pub spec fn is_person_in(revealed: Ebb, name: Text) -> Bool {
@@ -43,19 +70,26 @@ pub fn Score.new(revealed: Ebb, player: Unmasked, guesses: Map<Text, Guess>) -> 
   claim result.false_partners == player.partners.filter(name => not is_person_in(revealed, name))
 
   // **Guesses.** So does every guess. It's right if it trusts a person or doubts a copy.
-  claim result.guessed_right
+  claim result.guessed_right.map(marked => marked.name)
     == guesses.keys().filter(name => (guesses.get(name) == :trust) == is_person_in(revealed, name))
-  claim result.guessed_wrong
+  claim result.guessed_wrong.map(marked => marked.name)
     == guesses.keys().filter(name => (guesses.get(name) == :trust) != is_person_in(revealed, name))
   claim result.stacked == player.stacked
 
-  guessed = guesses.keys()
+  odds = Odds(revealed, player.name)
+  var guessed_right = List<Marked>(), guessed_wrong = List<Marked>()
+  for name, guess in guesses {
+    is_right = guess == right_guess(revealed, name)
+    marked = Marked { name, points: odds.points(guess, is_right) }
+    if is_right { guessed_right.push(marked) } else { guessed_wrong.push(marked) }
+  }
+
   Score {
     stacked: player.stacked,
     real_partners: player.partners.filter(name => revealed.was_person(name)),
     false_partners: player.partners.filter(name => not revealed.was_person(name)),
-    guessed_right: guessed.filter(name => guesses.get(name) == right_guess(revealed, name)),
-    guessed_wrong: guessed.filter(name => guesses.get(name) != right_guess(revealed, name)),
+    guessed_right,
+    guessed_wrong,
   }
 }
 
@@ -67,15 +101,17 @@ pub fn Score.points(self) -> Int {
   claim result
     == @stacked
       + 10 * @real_partners.size
-      + 3 * @guessed_right.size
-      - 5 * (@false_partners.size + @guessed_wrong.size)
+      - 5 * @false_partners.size
+      + (@guessed_right + @guessed_wrong).sum(marked => marked.points)
 
   @stacked * per_shell
     + @real_partners.size * per_task_with_person
     + @false_partners.size * per_task_with_copy
-    + @guessed_right.size * per_right_guess
-    + @guessed_wrong.size * per_wrong_guess
+    + total(@guessed_right)
+    + total(@guessed_wrong)
 }
+
+fn total(guesses: [Marked]) -> Int { guesses.sum(marked => marked.points) }
 
 // Explains the points, leaving out whatever didn't happen.
 pub fn Score.lines(self) -> List<Text> {
@@ -87,15 +123,20 @@ pub fn Score.lines(self) -> List<Text> {
 
   [
     shells,
-    line_about(@real_partners, per_task_with_person, "The sea spares what you did with"),
-    line_about(@false_partners, per_task_with_copy, "The sea takes back what you did with"),
-    line_about(@guessed_right, per_right_guess, "You were right about"),
-    line_about(@guessed_wrong, per_wrong_guess, "You were wrong about"),
+    task_line(@real_partners, per_task_with_person, "The sea spares what you did with"),
+    task_line(@false_partners, per_task_with_copy, "The sea takes back what you did with"),
+    guess_line(@guessed_right, "You were right about"),
+    guess_line(@guessed_wrong, "You were wrong about"),
   ].filter_map(text => text)
 }
 
-fn line_about(names: [Text], points_each: Int, words: Str) -> Text? {
+fn task_line(names: [Text], points_each: Int, words: Str) -> Text? {
   if names.is_empty() { none } else { line(names.size * points_each, "{words} {names.join(", ")}") }
+}
+
+fn guess_line(guesses: [Marked], words: Str) -> Text? {
+  if guesses.is_empty() { return none }
+  line(total(guesses), "{words} {guesses.map(marked => marked.name).join(", ")}")
 }
 
 fn line(points: Int, words: Str) -> Text {

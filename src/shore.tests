@@ -149,7 +149,7 @@ test "two people who find each other are paid at each ebb" {
     shore.obey(party[0], "trust {names[1]}")
     shore.obey(party[1], "doubt {names[0]}")
     shore.ebb(edit tx, party, Frozen.of(current.ebb(number).0))
-    expect shore.take_outbox(party[0]).text.contains("score is 13, which makes {13 * number} ")
-    expect shore.take_outbox(party[1]).text.contains("score is 5, which makes {5 * number} ")
+    expect shore.take_outbox(party[0]).text.contains("score is 18, which makes {18 * number} ")
+    expect shore.take_outbox(party[1]).text.contains("score is 1, which makes {number} ")
   }
 }
