@@ -1,6 +1,6 @@
 // What a player can type.
 import ./actions { Action, Gesture }
-import ./score { Guess }
+import ./ballot { Guess }
 import ./tide { beats_per_tide }
 
 pub type Command =
@@ -8,6 +8,7 @@ pub type Command =
   | stop
   | look
   | guess(Guess, name: Text)
+  | pledge(name: Text)
   | who
   | trace(name: Text)
   | help
@@ -28,7 +29,9 @@ pub const help = """
     look        draw the map (an empty line does too)
     trust NAME  guess that someone is a person (the start of a name will do)
     doubt NAME  guess that someone is a copy
-    who         list those you've met, and your guesses
+    pledge NAME trust someone, and pick them in the hope that they'll pick you
+                (a later pledge replaces it, and doubting them withdraws it)
+    who         list those you've met, your guesses and your pledge
     trace NAME  after an ebb, list where a copy got each action
     help        this list
     quit        go home
@@ -49,6 +52,7 @@ pub fn parse(line: Str) -> Command? {
     ["trace", name] => :trace(name)
     ["trust", name] => :guess(:trust, name)
     ["doubt", name] => :guess(:doubt, name)
+    ["pledge", name] => :pledge(name)
     ["who"] => :who
     ["stop"] => :stop
     ["help"] | ["?"] => :help

@@ -1,5 +1,6 @@
 // Proves that a score follows from what happened on the beach. Nothing calls this code.
-import ./score { Guess, is_person_in, Score }
+import ./ballot { Guess }
+import ./score { is_person_in, Score }
 import ./tide { Tide }
 
 // **Tasks.** A figure is paid once for each task that it finished with a seat's figure, and charged

@@ -1,15 +1,11 @@
 // Scores one player's tide. That waits for the ebb, since a score would unmask a partner.
+import ./ballot { Guess }
 import ./ebb { Ebb, Unmasked }
 
 const per_shell = 1
 const per_task_with_person = 10
 const per_task_with_copy = -5
 const guess_stake = 10  // how far apart a right guess and a wrong one are, before rounding
-
-pub table Guess | noun: Str {
-  trust         | "a person"
-  doubt         | "a copy"
-}
 
 // How many of a tide's figures are people and how many are copies, not counting the guesser's.
 pub data Odds { people: Size, copies: Size }

@@ -60,7 +60,7 @@ fn Game.play_tide(edit self, number: Int, people: tide.Headcount, memory: Memory
 fn Game.probe(edit self, action: Action) {
   for line in ["stop", action.word(), "look", "who", "hlep", "n 80"] { @shore.obey(@me, line) }
   for name in @names {
-    for verb in ["trust", "doubt", "trace"] { @shore.obey(@me, "{verb} {name}") }
+    for verb in ["trust", "doubt", "pledge", "trace"] { @shore.obey(@me, "{verb} {name}") }
   }
 
   outbox = @shore.take_outbox(@me)
@@ -80,7 +80,8 @@ fn Game.bustle(edit self, beat: Size, party: Party, views: [View]) {
     if not @shore.visitors.has(party[seat]) { continue }
     part = script[views[seat].me.name]
     @shore.obey(party[seat], part[beat].word())
-    @shore.obey(party[seat], "doubt {views[0].me.name}")
+    verb = ["doubt", "trust", "pledge"][(beat + seat) % 3]
+    @shore.obey(party[seat], "{verb} {views[0].me.name}")
     if beat >= 8 * seat and part[beat..].all(action => action is :rest) {
       @shore.leave(party[seat])
     }

@@ -26,6 +26,11 @@ pub fn stage(rows: [Str]) -> Beach {
   Beach.arranged(Ground.calm(things), figures.sorted_by(figure => figure.name))
 }
 
+// A beach on which these figures all stand together, so that each has met all of the others.
+pub fn huddle(names: [Text]) -> Beach {
+  Beach.arranged(Ground.calm(Map()), names.map(name => Figure { name, at: Spot { x: 0, y: 0 } }))
+}
+
 // Moves everything on a staged beach this many paces east, onto a beach of this width.
 pub fn moved(beach: Beach, east: Int, stretches: Stretches) -> Beach {
   shift = Offset { east, south: 0 }

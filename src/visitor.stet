@@ -1,12 +1,13 @@
 // One connected player: what they know, and what they have yet to be sent.
 import ./actions { Action }
 import ./archive
+import ./ballot { Ballot, Guess }
 import ./commands
 import ./ebb { Ebb }
 import ./memory { Origin }
 import ./names
 import ./narration
-import ./score { Guess, Score }
+import ./score { Score }
 import ./tide { beats_per_tide }
 import ./view { View }
 
@@ -23,6 +24,7 @@ const welcome = """
 
 const cut_off = "You fell too far behind."
 const still_waiting = "You are up on the dunes, waiting for the tide."
+const not_met = "That doesn't pick out anyone you've met. Type who."
 
 // If `is_last` is set, the connection ends after this text.
 pub data Outbox { text: Text = "", is_last: Bool = false }
@@ -33,7 +35,7 @@ type Outing {
   plan: List<Action> = [],
   has_plan_ended: Bool = false,  // on this beat
   met: List<Text> = [],
-  guesses: Map<Text, Guess> = Map(),
+  ballot: Ballot = Ballot(),
 }
 
 pub type Visitor {
@@ -101,6 +103,7 @@ pub fn Visitor.obey(edit self, line: Str) {
     :stop => @on_the_beach(outing => outing.stop())
     :look => @on_the_beach(outing => narration.picture(outing.seen))
     :guess(guess, name) => @on_the_beach(outing => outing.guess(guess, name))
+    :pledge(name) => @on_the_beach(outing => outing.pledge(name))
     :who => @on_the_beach(outing => outing.acquaintances())
     :trace(name) => @tell(@history_of(name))
     :help => @tell(commands.help)
@@ -138,14 +141,22 @@ fn Outing.stop(edit self) -> Text {
 
 // Only those who've been met can be named, so a guess can't be used to probe for names.
 fn Outing.guess(edit self, guess: Guess, typed: Str) -> Text {
-  index = names.find(typed, @met) else return "That doesn't pick out anyone you've met. Type who."
-  @guesses[@met[index]] = guess
+  index = names.find(typed, @met) else return not_met
+  @ballot.guess(@met[index], guess)
   "You take {@met[index]} for {guess.noun}."
+}
+
+fn Outing.pledge(edit self, typed: Str) -> Text {
+  index = names.find(typed, @met) else return not_met
+  @ballot.pledge(@met[index])
+  "You pledge yourself to {@met[index]}."
 }
 
 fn Outing.acquaintances(self) -> Text {
   if @met.is_empty() { return "You've met nobody yet." }
-  entries = @met.map(name => if @guesses.get(name) is some(guess) {
+  entries = @met.map(name => if @ballot.pledged == name {
+    "{name} (pledged)"
+  } else if @ballot.guesses.get(name) is some(guess) {
     "{name} ({guess.noun}?)"
   } else {
     name
@@ -200,7 +211,7 @@ pub fn Visitor.ebb(edit self, revealed: Frozen<Ebb>) {
   // **Seats.** I get the score of the figure that I was seeing by.
   claim old @outing is some(ended) and any figure in revealed.figures {
     figure.name == ended.seen.me.name
-      and @points == old @points + Score(revealed.value, figure, ended.guesses).points()
+      and @points == old @points + Score(revealed.value, figure, ended.ballot.guesses).points()
   }
 
   outing = @outing.take() else panic("only those on the beach see its ebb")
@@ -209,7 +220,7 @@ pub fn Visitor.ebb(edit self, revealed: Frozen<Ebb>) {
 
   me = revealed.figures.first_where(figure => figure.name == name)
     else panic("the ebb has everyone")
-  earned = Score(revealed.value, me, outing.guesses)
+  earned = Score(revealed.value, me, outing.ballot.guesses)
   @points += earned.points()
   @tell("\nYour score is {earned.points()}, which makes {@points} since you arrived.")
   for line in earned.lines() { @tell(line) }

@@ -1,5 +1,5 @@
 import ./memory { Memory, Recording }
-import ./staging { memory_of_only, stage }
+import ./staging { huddle, memory_of_only, stage }
 import ./tide { Luck, Tide }
 
 fn on_beach(rows: [Str]) -> Visitor {
@@ -55,6 +55,38 @@ test "a guess is about someone who was met, and can be changed" {
   expect visitor.reply("who") == "You've met Bob (a copy?)."
   expect visitor.reply("trust cat") == visitor.reply("trust nobody")
   expect visitor.reply("trust ann") == visitor.reply("trust nobody")
+}
+
+test "a pledge is a trust, which moves with a later pledge and is withdrawn by a doubt" {
+  var visitor = on_beach(["ABC"])
+  expect visitor.reply("doubt c") == "You take Cat for a copy."
+  expect visitor.reply("pledge C") == "You pledge yourself to Cat."
+  expect visitor.reply("who") == "You've met Bob, Cat (pledged)."
+
+  for (line, listed) in [
+    ("pledge b", "Bob (pledged), Cat (a person?)"),
+    ("trust b", "Bob (pledged), Cat (a person?)"),
+    ("doubt c", "Bob (pledged), Cat (a copy?)"),
+    ("doubt b", "Bob (a copy?), Cat (a copy?)"),
+    ("trust b", "Bob (a person?), Cat (a copy?)"),
+  ] {
+    _ = visitor.reply(line)
+    expect visitor.reply("who") == "You've met {listed}."
+  }
+}
+
+test "a pledge is refused as a trust is, which leaves the earlier one and the plan alone" {
+  var visitor = Visitor()
+  expect visitor.reply("pledge bob").ends_with("\nYou are up on the dunes, waiting for the tide.")
+
+  visitor.flood(1, View(huddle(["Ann", "Bob", "Vera", "Verain"]), 0))
+  for line in ["e s", "pledge bob"] { _ = visitor.reply(line) }
+  expect visitor.reply("pledge {each("ann", "cat", "ver")}")
+    == "That doesn't pick out anyone you've met. Type who."
+  expect visitor.reply("pledge") == "The wind takes your words. Type help."
+  expect visitor.reply("who") == "You've met Bob (pledged), Vera, Verain."
+  expect visitor.take_choice() == :step(:east)
+  expect visitor.take_choice() == :step(:south)
 }
 
 // Plays a tide alone, among copies that only know this recording. Returns the player's own
