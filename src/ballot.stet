@@ -1,4 +1,4 @@
-// What one person privately makes of the other figures in a tide.
+// What each person privately makes of the other figures in a tide.
 
 pub table Guess | noun: Str {
   trust         | "a person"
@@ -45,4 +45,23 @@ spec fn has_only_guessed(before: Ballot, after: Ballot, name: Text, guess: Guess
   after.guesses.get(name) == guess and every other: Text {
     other == name or after.guesses.get(other) == before.guesses.get(other)
   }
+}
+
+// A ballot, and the name of the person whose it is.
+pub data SignedBallot { name: Text, ballot: Ballot }
+
+// The final ballots of a tide, by their owners' names. Someone who left just as it came in has
+// none.
+pub data Poll { ballots: Map<Text, Ballot> = Map() }
+
+pub fn Poll.guess(self, guesser: Text, figure: Text) -> Guess? {
+  (try @ballots.get(guesser)).guesses.get(figure)
+}
+
+pub fn Poll.has_pledged(self, pledger: Text, figure: Text) -> Bool {
+  @ballots.get(pledger) is some(ballot) and ballot.pledged == figure
+}
+
+pub fn Poll.count_trusting(self, figure: Text) -> Int {
+  @ballots.count((_, ballot) => ballot.guesses.get(figure) == :trust)
 }

@@ -1,5 +1,6 @@
 // What the ebb reveals: who was who, and where each copy got what it did.
 import ./actions { Action, Gesture }
+import ./ballot { Poll }
 import ./memory { Fragment, Origin }
 import ./situation { Situation }
 
@@ -23,15 +24,16 @@ pub fn Ebb.was_person(self, name: Str) -> Bool {
 }
 
 // Goes into detail about the figures that the reader met. `own` lists the reader's earlier visits.
-pub fn Ebb.who_was_who(self, reader: Str, met: [Text], own: [Origin]) -> Text {
+pub fn Ebb.who_was_who(self, poll: Poll, reader: Text, met: [Text], own: [Origin]) -> Text {
   var lines: List<Text> = ["THE EBB of tide {@tide}"]
   var unmet_people = List<Text>(), unmet_copies = List<Text>()
   for figure in @figures {
     if figure.name == reader { continue }
     match (figure.truth, met.has(figure.name)) {
-      (:person, true) => lines.push("{figure.name} was a person.")
+      (:person, true) =>
+        lines.push("{figure.name} was a person{regard(poll, figure.name, reader)}.")
       (:mimic(borrowings), true) => {
-        lines.push("{figure.name} was a copy.")
+        lines.push("{figure.name} was a copy{dupes(poll, figure.name)}.")
         lines.append(mannerisms(borrowings, own))
       }
       (:person, false) => unmet_people.push(figure.name)
@@ -49,6 +51,21 @@ pub fn Ebb.who_was_who(self, reader: Str, met: [Text], own: [Origin]) -> Text {
 
   lines.push("Type trace NAME to see where a copy got each thing that it did.")
   lines.join("\n")
+}
+
+// What a person made of the reader. It mustn't say what they made of anyone else.
+fn regard(poll: Poll, person: Text, reader: Text) -> Text {
+  if poll.has_pledged(person, reader) { return ", and pledged to you" }
+  match poll.guess(person, reader) {
+    some(:trust) => ", and trusted you"
+    some(:doubt) => ", and doubted you"
+    none => ""
+  }
+}
+
+fn dupes(poll: Poll, mimic: Text) -> Text {
+  fooled = poll.count_trusting(mimic)
+  if fooled == 0 { "" } else { ", and fooled {fooled}" }
 }
 
 fn mannerisms(borrowings: [Borrowing], own: [Origin]) -> List<Text> {

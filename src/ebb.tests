@@ -24,7 +24,7 @@ test "the ebb names everyone, and credits the mannerisms of the copies that were
     Unmasked { ..cat, name: "Dan" },
     Unmasked { name: "Fay", truth: :person },
   ]
-  expect Ebb { tide: 5, figures }.who_was_who("Ann", ["Bob", "Cat"], [eve]).lines() == [
+  expect Ebb { tide: 5, figures }.who_was_who(Poll {}, "Ann", ["Bob", "Cat"], [eve]).lines() == [
     "THE EBB of tide 5",
     "Bob was a person.",
     "Cat was a copy.",
@@ -45,7 +45,9 @@ test "a trace has a line for every beat" {
 
 fn account_of(borrowings: [Borrowing], own: [Origin] = []) -> List<Text> {
   figure = Unmasked { name: "Cat", truth: :mimic(borrowings) }
-  Ebb { tide: 5, figures: [figure] }.who_was_who("Ann", ["Cat"], own).lines().map(line => line)
+  Ebb { tide: 5, figures: [figure] }.who_was_who(Poll {}, "Ann", ["Cat"], own)
+    .lines()
+    .map(line => line)
 }
 
 test "a walk that's pieced together from many visits isn't put down to one" {

@@ -2,6 +2,7 @@
 import shared_state { SharedState, Table, Tx }
 import tasks
 import ./actions { Action }
+import ./ballot { Poll, SignedBallot }
 import ./ebb { Ebb }
 import ./tide { beats_per_tide }
 import ./view { View }
@@ -22,6 +23,7 @@ pub type Shore {
   pub readonly beat: Duration,
   pub readonly beats_to_flood: Int = gathering_beats,
   visitors: Table<VisitorId, Visitor> = Table(),
+  left_behind: Table<VisitorId, SignedBallot> = Table(),  // by those who left in this tide
   arrivals: Int = 0,
 }
   claim every id: VisitorId {
@@ -38,7 +40,7 @@ pub type Party = List<VisitorId>
 type News =
   | flood(number: Int, views: [View])
   | beat(views: [View], warning: Text?)
-  | ebb(Frozen<Ebb>)
+  | ebb(Frozen<Ebb>, Poll)
   | called_off
 
 pub spec fn Shore.visitor(self, id: VisitorId) -> Visitor? { @visitors.get(id) }
@@ -49,7 +51,10 @@ spec fn only_affects(before: Shore, after: Shore, ids: [VisitorId]) -> Bool {
   }
 }
 
-fn Shore.visit_tables(edit self, edit tables: shared_state.Visitor) { @visitors.visit(edit tables) }
+fn Shore.visit_tables(edit self, edit tables: shared_state.Visitor) {
+  @visitors.visit(edit tables)
+  @left_behind.visit(edit tables)
+}
 
 pub fn new(beat: Duration) -> SharedState<Shore> {
   shared_state.new(Shore { beat }, Shore.visit_tables)
@@ -82,7 +87,10 @@ pub fn Shore.arrive(edit self) -> VisitorId {
   id
 }
 
-pub fn Shore.leave(edit self, id: VisitorId) { @visitors.remove(id) }
+pub fn Shore.leave(edit self, id: VisitorId) {
+  if @ballot_of(id) is some(signed) { @left_behind.put(id, signed) }
+  @visitors.remove(id)
+}
 
 pub fn Shore.obey(edit self, id: VisitorId, line: Str) {
   // **Seats.** A line is obeyed by the visitor who typed it, from what that visitor knows.
@@ -158,8 +166,22 @@ pub fn Shore.show(edit self, edit tx: Tx, party: Party, views: [View], beats_lef
 pub fn Shore.ebb(edit self, edit tx: Tx, party: Party, revealed: Frozen<Ebb>) {
   claim has_begun_low_water(old self, self, party)
 
-  @announce(edit tx, party, :ebb(revealed))
+  @announce(edit tx, party, :ebb(revealed, @poll(party)))
   @begin_low_water(edit tx)
+}
+
+fn Shore.poll(self, party: Party) -> Poll {
+  var poll = Poll {}
+  for id in party {
+    if @ballot_of(id) is some(signed) { poll.ballots[signed.name] = signed.ballot }
+  }
+
+  poll
+}
+
+fn Shore.ballot_of(self, id: VisitorId) -> SignedBallot? {
+  visitor = @visitors.get(id) else return @left_behind.get(id)
+  visitor.ballot()
 }
 
 // Ends a tide that a fault has stopped.
@@ -173,6 +195,7 @@ pub fn Shore.call_off(edit self, edit tx: Tx, party: Party) {
 fn Shore.begin_low_water(edit self, edit tx: Tx) {
   claim has_begun_low_water(old self, self, [])
 
+  @left_behind.retain((_, _) => false)
   @beats_to_flood = ebb_beats
   notice = forecast(@beat, ebb_beats)
   everyone: Party = @visitors.keys()
@@ -209,7 +232,7 @@ fn hear(edit visitor: Visitor, seat: Size, news: News) {
       visitor.show(views[seat])
       if notice is some(text) { visitor.tell(text) }
     }
-    :ebb(revealed) => visitor.ebb(revealed)
+    :ebb(revealed, poll) => visitor.ebb(revealed, poll)
     :called_off => visitor.call_off()
   }
 }

@@ -1,7 +1,8 @@
 import random { Rng }
+import ./ebb { Unmasked }
 import ./memory { Memory }
 import ./sand { Spot }
-import ./staging { memory_of_only, seeded, stage }
+import ./staging { huddle, memory_of_only, seeded, stage }
 import ./tide { Luck, Tide }
 
 // What each figure tries on each beat, by its name.
@@ -153,4 +154,94 @@ test "two people who find each other are paid at each ebb" {
     expect shore.take_outbox(party[0]).text.contains("score is 18, which makes {18 * number} ")
     expect shore.take_outbox(party[1]).text.contains("score is 1, which makes {number} ")
   }
+}
+
+// ## Guesses and pledges
+
+const cast: List<Text> = ["Ann", "Bob", "Cat", "Dan", "Eve", "Una", "Vera", "Wyn"]
+
+// A shore on which the whole cast meets at each flood. The first few are people, and a test may
+// credit any figure with shells or tasks.
+type Meeting {
+  shore: Shore = Shore { beat: 1s },
+  ids: Map<Text, VisitorId> = Map(),
+  figures: List<Unmasked> = [],
+}
+
+fn Meeting.new(people: Size) -> Meeting {
+  var meeting = Meeting {}
+
+  // The seats aren't in the order of the names.
+  for name in reverse cast[..people] { meeting.arrive(name) }
+  meeting.flood()
+  meeting
+}
+
+fn Meeting.arrive(edit self, name: Text) { @ids[name] = @shore.arrive() }
+
+fn Meeting.flood(edit self, names: [Text] = cast) {
+  @figures =
+    names.map(name => Unmasked { name, truth: if @ids.has(name) { :person } else { :mimic([]) } })
+  views = @ids.keys().map(name => View(huddle(names), names.find(name) else panic("no such name")))
+  var tx = Tx.for_test()
+  @shore.flood(edit tx, 1, @ids.values(), views)
+}
+
+fn Meeting.obey(edit self, name: Text, lines: [Str]) {
+  for line in lines { @shore.obey(@ids[name], line) }
+}
+
+fn Meeting.leave(edit self, name: Text) { @shore.leave(@ids[name]) }
+
+// Returns what the ebb tells each person who is still here.
+fn Meeting.ebb(edit self) -> Map<Text, Text> {
+  here = @ids.keys().filter(name => @shore.visitors.has(@ids[name]))
+  for name in here { _ = @shore.take_outbox(@ids[name]) }
+
+  var tx = Tx.for_test()
+  @shore.ebb(edit tx, @ids.values(), Frozen.of(Ebb { tide: 1, figures: @figures }))
+  expect @shore.left_behind.is_empty()
+  Map.of(here, name => (name, @shore.take_outbox(@ids[name]).text))
+}
+
+test "the ebb says what each person finally made of me, and not of anyone else" {
+  var meeting = Meeting(5)
+  meeting.obey("Bob", ["doubt ann", "pledge ann"])
+  meeting.obey("Cat", ["pledge ann", "pledge bob"])
+  meeting.obey("Dan", ["pledge ann", "doubt ann"])
+  meeting.obey("Eve", ["pledge bob"])
+  if each(false, true) {
+    for name in cast[1..5] { meeting.leave(name) }
+  }
+
+  expect meeting.ebb()["Ann"].lines()[2..7] == [
+    "Bob was a person, and pledged to you.",
+    "Cat was a person, and trusted you.",
+    "Dan was a person, and doubted you.",
+    "Eve was a person.",
+    "Una was a copy.",
+  ]
+}
+
+test "a copy fools those who end up trusting it" {
+  var meeting = Meeting(3)
+  meeting.obey("Ann", ["pledge vera"])
+  meeting.obey("Bob", ["trust vera"])
+  meeting.obey("Cat", ["trust vera", "doubt vera"])
+  told = meeting.ebb()
+  expect told[each("Ann", "Bob", "Cat")].contains("\nVera was a copy, and fooled 2.\n")
+}
+
+test "a tide that's called off scores nothing, and its guesses and pledges are forgotten" {
+  var meeting = Meeting(2), tx = Tx.for_test()
+  meeting.obey("Ann", ["trust vera", "pledge bob"])
+  meeting.obey("Bob", ["trust vera", "pledge ann"])
+  meeting.leave("Bob")
+  meeting.shore.call_off(edit tx, meeting.ids.values())
+  expect meeting.shore.left_behind.is_empty()
+
+  meeting.arrive("Bob")
+  meeting.flood()
+  var fresh = Meeting(2)
+  expect meeting.ebb() == fresh.ebb()
 }

@@ -1,7 +1,7 @@
 // One connected player: what they know, and what they have yet to be sent.
 import ./actions { Action }
 import ./archive
-import ./ballot { Ballot, Guess }
+import ./ballot { Ballot, Guess, Poll, SignedBallot }
 import ./commands
 import ./ebb { Ebb }
 import ./memory { Origin }
@@ -207,7 +207,13 @@ pub fn Visitor.show(edit self, seen: View) {
   if is_map_due { @tell(narration.picture(seen)) }
 }
 
-pub fn Visitor.ebb(edit self, revealed: Frozen<Ebb>) {
+// This is none on the dunes.
+pub fn Visitor.ballot(self) -> SignedBallot? {
+  outing = try @outing
+  SignedBallot { name: outing.seen.me.name, ballot: outing.ballot }
+}
+
+pub fn Visitor.ebb(edit self, revealed: Frozen<Ebb>, poll: Poll) {
   // **Seats.** I get the score of the figure that I was seeing by.
   claim old @outing is some(ended) and any figure in revealed.figures {
     figure.name == ended.seen.me.name
@@ -216,7 +222,7 @@ pub fn Visitor.ebb(edit self, revealed: Frozen<Ebb>) {
 
   outing = @outing.take() else panic("only those on the beach see its ebb")
   name = outing.seen.me.name
-  @tell("\n{revealed.value.who_was_who(name, outing.met, @visits)}")
+  @tell("\n{revealed.value.who_was_who(poll, name, outing.met, @visits)}")
 
   me = revealed.figures.first_where(figure => figure.name == name)
     else panic("the ebb has everyone")
