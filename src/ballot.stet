@@ -54,6 +54,8 @@ pub data SignedBallot { name: Text, ballot: Ballot }
 // none.
 pub data Poll { ballots: Map<Text, Ballot> = Map() }
 
+pub fn Poll.ballot(self, owner: Text) -> Ballot { @ballots.get(owner) else Ballot() }
+
 pub fn Poll.guess(self, guesser: Text, figure: Text) -> Guess? {
   (try @ballots.get(guesser)).guesses.get(figure)
 }

@@ -40,6 +40,8 @@ pub const help = """
     trust       earns 10 x C / N if right, and costs 10 x P / N if wrong
     doubt       earns 10 x P / N if right, and costs 10 x C / N if wrong
   Each guess is rounded against you, and a wrong one costs at least 1.
+  On top of its trust, a pledge earns you both 15 if it's returned, and nothing
+  if it isn't. A pledge to a copy costs 5.
   On the map: @ you  * shell  1 2 ^ a growing cairn
               ! crowned  # boulder  ~ sea  " dunes
   """

@@ -1,5 +1,5 @@
 // Proves that a score follows from what happened on the beach. Nothing calls this code.
-import ./ballot { Guess }
+import ./ballot { Poll }
 import ./score { is_person_in, Score }
 import ./tide { Tide }
 
@@ -9,7 +9,7 @@ pub fn only_real_partners_pay(
   take tide: Tide,
   number: Int,
   figure: Size,
-  guesses: Map<Text, Guess>,
+  poll: Poll,
 ) -> ProofOnly<Bool> {
   require figure < tide.beach.figures.size
   proved require tide.beats_left == 0
@@ -18,7 +18,7 @@ pub fn only_real_partners_pay(
   spec people = tide.people()
   spec workmates = tide.beach.workmates(figure)
   (revealed, _) = tide.ebb(number)
-  score = Score(revealed, revealed.figures[figure], guesses)
+  score = Score(revealed, revealed.figures[figure], poll)
 
   // A partner is looked up by name, which finds nobody else.
   spec partners = revealed.figures[figure].partners

@@ -1,5 +1,5 @@
 // Scores one player's tide. That waits for the ebb, since a score would unmask a partner.
-import ./ballot { Guess }
+import ./ballot { Guess, Poll }
 import ./ebb { Ebb, Unmasked }
 
 const per_shell = 1
@@ -35,6 +35,15 @@ pub fn Odds.points(self, guess: Guess, is_right: Bool) -> Int {
 // A guess about this figure, and what it earned.
 pub data Marked { name: Text, points: Int }
 
+pub table Fate | points: Int {
+  returned     | 15
+  unreturned   | 0
+  to_a_copy    | -5
+}
+
+// A pledge to this figure, and what came of it.
+pub data Pledge { name: Text, fate: Fate }
+
 // A partner is listed once for each task.
 pub data Score {
   stacked: Int,
@@ -42,13 +51,16 @@ pub data Score {
   false_partners: List<Text>,
   guessed_right: List<Marked>,
   guessed_wrong: List<Marked>,
+  pledge: Pledge?,
 }
 
 pub spec fn is_person_in(revealed: Ebb, name: Text) -> Bool {
   any figure in revealed.figures { figure.name == name and figure.truth is :person }
 }
 
-pub fn Score.new(revealed: Ebb, player: Unmasked, guesses: Map<Text, Guess>) -> Score {
+pub fn Score.new(revealed: Ebb, player: Unmasked, poll: Poll) -> Score {
+  spec guesses = poll.ballot(player.name).guesses
+
   // **Tasks.** A task pays if the partner was a person, and never otherwise.
   claim every name: Text {
     result.real_partners.has(name)
@@ -72,9 +84,10 @@ pub fn Score.new(revealed: Ebb, player: Unmasked, guesses: Map<Text, Guess>) -> 
     == guesses.keys().filter(name => (guesses.get(name) == :trust) != is_person_in(revealed, name))
   claim result.stacked == player.stacked
 
+  ballot = poll.ballot(player.name)
   odds = Odds(revealed, player.name)
   var guessed_right = List<Marked>(), guessed_wrong = List<Marked>()
-  for name, guess in guesses {
+  for name, guess in ballot.guesses {
     is_right = guess == right_guess(revealed, name)
     marked = Marked { name, points: odds.points(guess, is_right) }
     if is_right { guessed_right.push(marked) } else { guessed_wrong.push(marked) }
@@ -86,7 +99,16 @@ pub fn Score.new(revealed: Ebb, player: Unmasked, guesses: Map<Text, Guess>) -> 
     false_partners: player.partners.filter(name => not revealed.was_person(name)),
     guessed_right,
     guessed_wrong,
+    pledge: ballot.pledged.map(name => Pledge {
+      name,
+      fate: fate(revealed, poll, player.name, name),
+    }),
   }
+}
+
+fn fate(revealed: Ebb, poll: Poll, pledger: Text, chosen: Text) -> Fate {
+  if not revealed.was_person(chosen) { return :to_a_copy }
+  if poll.has_pledged(chosen, pledger) { :returned } else { :unreturned }
 }
 
 fn right_guess(revealed: Ebb, name: Str) -> Guess {
@@ -99,12 +121,15 @@ pub fn Score.points(self) -> Int {
       + 10 * @real_partners.size
       - 5 * @false_partners.size
       + (@guessed_right + @guessed_wrong).sum(marked => marked.points)
+      + 15 * Int(@pledge?.fate == :returned)
+      - 5 * Int(@pledge?.fate == :to_a_copy)
 
   @stacked * per_shell
     + @real_partners.size * per_task_with_person
     + @false_partners.size * per_task_with_copy
     + total(@guessed_right)
     + total(@guessed_wrong)
+    + (@pledge?.fate.points else 0)
 }
 
 fn total(guesses: [Marked]) -> Int { guesses.sum(marked => marked.points) }
@@ -123,6 +148,7 @@ pub fn Score.lines(self) -> List<Text> {
     task_line(@false_partners, per_task_with_copy, "The sea takes back what you did with"),
     guess_line(@guessed_right, "You were right about"),
     guess_line(@guessed_wrong, "You were wrong about"),
+    @pledge.map(pledge_line),
   ].filter_map(text => text)
 }
 
@@ -133,6 +159,14 @@ fn task_line(names: [Text], points_each: Int, words: Str) -> Text? {
 fn guess_line(guesses: [Marked], words: Str) -> Text? {
   if guesses.is_empty() { return none }
   line(total(guesses), "{words} {guesses.map(marked => marked.name).join(", ")}")
+}
+
+fn pledge_line(pledge: Pledge) -> Text {
+  line(pledge.fate.points, match pledge.fate {
+    :returned => "You and {pledge.name} pledged to each other"
+    :unreturned => "{pledge.name} didn't return your pledge"
+    :to_a_copy => "You pledged yourself to {pledge.name}, a copy"
+  })
 }
 
 fn line(points: Int, words: Str) -> Text {

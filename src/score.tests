@@ -1,3 +1,5 @@
+import ./ballot { Ballot }
+
 const ann = Unmasked { name: "Ann", truth: :person, stacked: 4, partners: ["Bob", "Cat", "Bob"] }
 
 const revealed = Ebb {
@@ -11,12 +13,19 @@ const revealed = Ebb {
   ],
 }
 
+// Scores a player in a tide in which nobody else guessed.
+fn score_for(tide: Ebb, player: Unmasked, guesses: Map<Text, Guess>) -> Score {
+  var ballot = Ballot()
+  for name, guess in guesses { ballot.guess(name, guess) }
+  Score(tide, player, Poll { ballots: Map.of_pairs([(player.name, ballot)]) })
+}
+
 test "a score counts shells, partners and guesses" {
   var guesses = Map<Text, Guess>()
   for name in ["Bob", "Cat"] { guesses[name] = :trust }
   for name in ["Dan", "Eve"] { guesses[name] = :doubt }
 
-  score = Score(revealed, ann, guesses)
+  score = score_for(revealed, ann, guesses)
   expect score.points() == 19
   expect score.lines() == [
     "   +4  You stacked 4 shells.",
@@ -27,7 +36,7 @@ test "a score counts shells, partners and guesses" {
   ]
 }
 
-expect Score(revealed, revealed.figures[4], Map()).lines() == []
+expect Score(revealed, revealed.figures[4], Poll {}).lines() == []
 
 // A tide with this many people, who come first, and the copies that make up its crowd.
 fn crowd_of(people: Size) -> Ebb {
@@ -41,7 +50,7 @@ fn crowd_of(people: Size) -> Ebb {
 
 fn guessing_alike(people: Size, guess: Guess) -> Score {
   crowd = crowd_of(people)
-  Score(crowd, crowd.figures[0], Map.of(crowd.figures[1..], figure => (figure.name, guess)))
+  score_for(crowd, crowd.figures[0], Map.of(crowd.figures[1..], figure => (figure.name, guess)))
 }
 
 test "doubting or trusting everyone on sight doesn't pay in a small crowd" {
@@ -69,6 +78,6 @@ test "a guess pays by the odds" {
   crowd = crowd_of(people)
   for (figure, points) in [(1, of_person), (people, of_copy)] {
     guesses = Map.of_pairs([(crowd.figures[figure].name, guess)])
-    expect Score(crowd, crowd.figures[0], guesses).points() == points
+    expect score_for(crowd, crowd.figures[0], guesses).points() == points
   }
 }

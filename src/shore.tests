@@ -230,6 +230,67 @@ test "a copy fools those who end up trusting it" {
   meeting.obey("Cat", ["trust vera", "doubt vera"])
   told = meeting.ebb()
   expect told[each("Ann", "Bob", "Cat")].contains("\nVera was a copy, and fooled 2.\n")
+  expect told["Ann"].contains(
+    "\n   -3  You were wrong about Vera.\n   -5  You pledged yourself to Vera, a copy.\n"
+  )
+}
+
+test "two who pledge to each other are both paid, on top of their trust" {
+  var meeting = Meeting(2)
+  meeting.figures[0].stacked = 2
+  meeting.figures[0].partners = ["Bob"]
+  meeting.figures[1].partners = ["Ann"]
+  meeting.obey("Bob", ["pledge ann"])
+  meeting.obey("Ann", ["pledge bob", "doubt una", "doubt vera", "doubt wyn"])
+
+  told = meeting.ebb()
+  expect told["Bob"].contains("Your score is 33,")
+  expect told["Ann"].contains("\nBob was a person, and pledged to you.\n")
+  expect told["Ann"].contains("""
+    Your score is 38, which makes 38 since you arrived.
+       +2  You stacked 2 shells.
+      +10  The sea spares what you did with Bob.
+      +11  You were right about Bob, Una, Vera, Wyn.
+      +15  You and Bob pledged to each other.
+    """)
+
+  meeting.flood()
+  expect meeting.ebb()["Ann"].contains("Your score is 0, which makes 38 since")
+}
+
+test "a pledge that's withdrawn pays nobody, and only the ebb lets on" {
+  var meeting = Meeting(2), silent = Meeting(2)
+  silent.obey("Bob", ["pledge ann", "who", "look"])
+  meeting.obey("Bob", ["pledge ann"])
+  meeting.obey("Ann", ["pledge v", "pledge b", "trust b", "who"])
+  meeting.obey("Bob", ["who", "look"])
+  meeting.obey("Ann", ["doubt b"])
+  expect meeting.shore.take_outbox(meeting.ids["Bob"])
+    == silent.shore.take_outbox(silent.ids["Bob"])
+
+  told = meeting.ebb()
+  expect told["Ann"].contains("\nVera was a copy, and fooled 1.\n")
+  expect told["Ann"].cut_text("Your score is -11,").1 is some(lines)
+    and not lines.contains("pledge")
+  expect told["Bob"].contains("\nAnn was a person, and doubted you.\n")
+  expect told["Bob"].contains("Your score is 8,")
+  expect told["Bob"].contains("\n    0  Ann didn't return your pledge.\n")
+}
+
+test "those who have left count in the odds, and those on the dunes don't" {
+  names = cast + ["Fay", "Gil", "Hal", "Ida", "Jon", "Kit", "Lou", "Max"]
+  var meeting = Meeting {}
+  for name in ["Ann", "Bob", "Cat", "Dan", "Eve", "Fay"] { meeting.arrive(name) }
+  meeting.leave("Fay")  // She's in the party, but has gone before the flood is announced.
+  meeting.flood(names)
+  for name in cast[2..5] { meeting.leave(name) }
+  _ = meeting.shore.arrive()
+  meeting.obey("Ann", ["trust fay", "trust una"])
+  meeting.obey("Bob", ["doubt cat", "doubt una"])
+
+  told = meeting.ebb()
+  expect told["Ann"].contains("+6  You were right about Fay.\n   -4  You were wrong about Una.")
+  expect told["Bob"].contains("+3  You were right about Una.\n   -7  You were wrong about Cat.")
 }
 
 test "a tide that's called off scores nothing, and its guesses and pledges are forgotten" {

@@ -217,7 +217,7 @@ pub fn Visitor.ebb(edit self, revealed: Frozen<Ebb>, poll: Poll) {
   // **Seats.** I get the score of the figure that I was seeing by.
   claim old @outing is some(ended) and any figure in revealed.figures {
     figure.name == ended.seen.me.name
-      and @points == old @points + Score(revealed.value, figure, ended.ballot.guesses).points()
+      and @points == old @points + Score(revealed.value, figure, poll).points()
   }
 
   outing = @outing.take() else panic("only those on the beach see its ebb")
@@ -226,7 +226,7 @@ pub fn Visitor.ebb(edit self, revealed: Frozen<Ebb>, poll: Poll) {
 
   me = revealed.figures.first_where(figure => figure.name == name)
     else panic("the ebb has everyone")
-  earned = Score(revealed.value, me, outing.ballot.guesses)
+  earned = Score(revealed.value, me, poll)
   @points += earned.points()
   @tell("\nYour score is {earned.points()}, which makes {@points} since you arrived.")
   for line in earned.lines() { @tell(line) }
