@@ -355,3 +355,64 @@ test "players who act and leave at the same time each get their own beat" {
     expect replies[2] == "You walk home over the dunes.\n"
   })
 }
+
+// Walks these players to the north-west corner in the next tide, and returns their names.
+fn meet(players: [Str]) -> List<Text> {
+  tasks.map(players, player => {
+    name = await_name(player)
+    for plan in ["w 20\n", "n 20\n"] {
+      _ = write_bytes_until(player, plan, 1m, so_far => so_far.bytes().contains("The sand ends"))
+    }
+
+    name
+  })
+}
+
+test "a pledge stands after its connection drops, and whoever reconnects is a newcomer" {
+  with_server(() => {
+    [ann, bob] = meet(["ann", "bob"]) else panic("each has a name")
+    expect send("bob", "pledge {ann}\n").contains("You pledge yourself to {ann}.\n")
+    close("bob")
+    wait(20s)
+    _ = send("ann", "pledge {bob}\n")
+    expect receive("bob").starts_with("THE SEA MAKES COPIES\n")
+
+    told = receive_until("ann", "The next tide")
+    best = if ann < bob { "YOU 23, {bob} 23" } else { "{bob} 23, YOU 23" }
+    expect told.contains("\n{bob} was a person, and pledged to you.\n")
+    expect told.contains("\nBest of the tide: {best}. You came 1 of 2.\n")
+    expect receive("bob") == "The next tide is due in 20 seconds.\n"
+
+    for (player, total) in [("ann", 23), ("bob", 0)] {
+      next = receive_until(player, "You came")
+      expect next.contains("Your score is 0, which makes {total} ") and not next.contains("pledge")
+    }
+  })
+}
+
+test "a pledge pays both or neither, when players pledge and leave just as the tide ebbs" {
+  set_time_limit(120s)
+  offset = Duration.from_ms(each(-2..=0))  // Some are in time for the ebb, and some aren't.
+  with_server(() => {
+    [ann, bob, _] = meet(["ann", "bob", "cat"]) else panic("each has a name")
+    _ = receive_until("cat", "The tide is turning.")
+    wait(15s - 100ms + offset)
+
+    lines = [("ann", "pledge {bob}\n"), ("bob", "pledge {ann}\nquit\n"), ("cat", "pledge {ann}\n")]
+    told = simulate(only: [], () => tasks.map(lines, ((player, line)) => send(player, line)))
+    is_mutual = told[..2].all(text => text.contains("You pledge yourself"))
+    expect told[0].contains("pledged to each other") == is_mutual
+    for seat, name in [ann, bob] {
+      points = if is_mutual {
+        22
+      } else if told[seat].contains("You pledge yourself") {
+        7
+      } else {
+        0
+      }
+
+      expect told[0].contains("{if seat == 0 { "YOU" } else { name }} {points}")
+      expect told[2].contains("{name} {points}")
+    }
+  })
+}

@@ -4,6 +4,7 @@ import tasks
 import ./actions { Action }
 import ./ballot { Poll, SignedBallot }
 import ./ebb { Ebb }
+import ./standing { Standing }
 import ./tide { beats_per_tide }
 import ./view { View }
 import ./visitor { Outbox, Visitor }
@@ -40,7 +41,7 @@ pub type Party = List<VisitorId>
 type News =
   | flood(number: Int, views: [View])
   | beat(views: [View], warning: Text?)
-  | ebb(Frozen<Ebb>, Poll)
+  | ebb(Frozen<Ebb>, Poll, Standing)
   | called_off
 
 pub spec fn Shore.visitor(self, id: VisitorId) -> Visitor? { @visitors.get(id) }
@@ -166,7 +167,8 @@ pub fn Shore.show(edit self, edit tx: Tx, party: Party, views: [View], beats_lef
 pub fn Shore.ebb(edit self, edit tx: Tx, party: Party, revealed: Frozen<Ebb>) {
   claim has_begun_low_water(old self, self, party)
 
-  @announce(edit tx, party, :ebb(revealed, @poll(party)))
+  poll = @poll(party)
+  @announce(edit tx, party, :ebb(revealed, poll, Standing(revealed.value, poll)))
   @begin_low_water(edit tx)
 }
 
@@ -232,7 +234,7 @@ fn hear(edit visitor: Visitor, seat: Size, news: News) {
       visitor.show(views[seat])
       if notice is some(text) { visitor.tell(text) }
     }
-    :ebb(revealed, poll) => visitor.ebb(revealed, poll)
+    :ebb(revealed, poll, standing) => visitor.ebb(revealed, poll, standing)
     :called_off => visitor.call_off()
   }
 }

@@ -233,6 +233,7 @@ test "a copy fools those who end up trusting it" {
   expect told["Ann"].contains(
     "\n   -3  You were wrong about Vera.\n   -5  You pledged yourself to Vera, a copy.\n"
   )
+  expect told["Ann"].contains("\nBest of the tide: Cat 2, Bob -3, YOU -8. You came 3 of 3.\n")
 }
 
 test "two who pledge to each other are both paid, on top of their trust" {
@@ -252,6 +253,7 @@ test "two who pledge to each other are both paid, on top of their trust" {
       +10  The sea spares what you did with Bob.
       +11  You were right about Bob, Una, Vera, Wyn.
       +15  You and Bob pledged to each other.
+    Best of the tide: YOU 38, Bob 33. You came 1 of 2.
     """)
 
   meeting.flood()
@@ -291,6 +293,7 @@ test "those who have left count in the odds, and those on the dunes don't" {
   told = meeting.ebb()
   expect told["Ann"].contains("+6  You were right about Fay.\n   -4  You were wrong about Una.")
   expect told["Bob"].contains("+3  You were right about Una.\n   -7  You were wrong about Cat.")
+  expect told["Bob"].contains("\nBest of the tide: Ann 2, Cat 0, Dan 0. You came 6 of 6.\n")
 }
 
 test "a tide that's called off scores nothing, and its guesses and pledges are forgotten" {
@@ -305,4 +308,22 @@ test "a tide that's called off scores nothing, and its guesses and pledges are f
   meeting.flood()
   var fresh = Meeting(2)
   expect meeting.ebb() == fresh.ebb()
+}
+
+test "the standing lists the best three of this tide, and equal scores share a place" {
+  var meeting = Meeting(5)
+  meeting.figures[0].stacked = 30
+  _ = meeting.ebb()
+
+  meeting.flood()
+  for figure, shells in [1, 4, 4, 6, 4] { meeting.figures[figure].stacked = shells }
+  told = meeting.ebb()
+  expect told["Cat"].contains("\nBest of the tide: Dan 6, Bob 4, YOU 4. You came 2 of 5.\n")
+  expect told["Eve"].contains("\nBest of the tide: Dan 6, Bob 4, Cat 4. You came 2 of 5.\n")
+  expect told["Ann"].contains("\nBest of the tide: Dan 6, Bob 4, Cat 4. You came 5 of 5.\n")
+}
+
+test "someone who's alone comes first" {
+  var meeting = Meeting(1)
+  expect meeting.ebb()["Ann"].contains("\nBest of the tide: YOU 0. You came 1 of 1.\n")
 }

@@ -8,6 +8,7 @@ import ./memory { Origin }
 import ./names
 import ./narration
 import ./score { Score }
+import ./standing { Standing }
 import ./tide { beats_per_tide }
 import ./view { View }
 
@@ -213,7 +214,7 @@ pub fn Visitor.ballot(self) -> SignedBallot? {
   SignedBallot { name: outing.seen.me.name, ballot: outing.ballot }
 }
 
-pub fn Visitor.ebb(edit self, revealed: Frozen<Ebb>, poll: Poll) {
+pub fn Visitor.ebb(edit self, revealed: Frozen<Ebb>, poll: Poll, standing: Standing) {
   // **Seats.** I get the score of the figure that I was seeing by.
   claim old @outing is some(ended) and any figure in revealed.figures {
     figure.name == ended.seen.me.name
@@ -230,6 +231,7 @@ pub fn Visitor.ebb(edit self, revealed: Frozen<Ebb>, poll: Poll) {
   @points += earned.points()
   @tell("\nYour score is {earned.points()}, which makes {@points} since you arrived.")
   for line in earned.lines() { @tell(line) }
+  @tell(standing.line(name))
 
   @last_ebb = revealed
 

@@ -99,7 +99,7 @@ fn Visitor.play(edit self, number: Int, plan: Str, lent: Recording) -> (Recordin
   while current.beats_left > 0 { current.advance([@take_choice()]) }
 
   (revealed, recordings) = current.ebb(number)
-  @ebb(Frozen.of(revealed), Poll {})
+  @ebb(Frozen.of(revealed), Poll {}, Standing(revealed, Poll {}))
   for figure in revealed.figures { @obey("trace {figure.name}") }
   (recordings.first(), @take_outbox().text)
 }
