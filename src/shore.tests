@@ -327,3 +327,82 @@ test "someone who's alone comes first" {
   var meeting = Meeting(1)
   expect meeting.ebb()["Ann"].contains("\nBest of the tide: YOU 0. You came 1 of 1.\n")
 }
+
+type Person = Int where 0 <= it < 5
+type Member = Int where 0 <= it < 8
+type Verb = trust | doubt | pledge
+type Move = say(Person, Verb, Member) | pair_off(Person, Person) | leave(Person)
+
+// A plain model of a tide's guesses and pledges, by each figure's place in the cast.
+type Model {
+  people: Int,
+  trusts: Map<(Int, Int), Bool> = Map(),  // false for a doubt
+  pledges: Map<Int, Int> = Map(),
+  gone: Set<Int> = Set(),
+}
+
+fn Model.points(self, person: Int) -> Int {
+  (people, copies) = (@people - 1, 8 - @people)
+  var points = 0
+  for figure in 0..8 {
+    is_trusted = @trusts.get((person, figure)) else continue
+    points += match (is_trusted, figure < @people) {
+      (true, true) => 10 * copies / 7
+      (true, false) => -max((10 * people).ceil_div(7), 1)
+      (false, false) => 10 * people / 7
+      (false, true) => -max((10 * copies).ceil_div(7), 1)
+    }
+  }
+
+  chosen = @pledges.get(person) else return points
+  points + if chosen >= @people { -5 } else if @pledges.get(chosen) == person { 15 } else { 0 }
+}
+
+fn say(edit meeting: Meeting, edit model: Model, person: Int, verb: Verb, figure: Int) {
+  if person >= model.people or model.gone.has(person) { return }
+  meeting.obey(cast[person], ["{verb.name} {cast[figure]}"])
+  if figure == person { return }
+
+  model.trusts[(person, figure)] = verb is not :doubt
+  if verb is :pledge { model.pledges[person] = figure }
+  if verb is :doubt and model.pledges.get(person) == figure { model.pledges.swap_remove(person) }
+}
+
+test "every ebb agrees with a model on the scores and the standing" (
+  last: Person,
+  moves: List<Move>,
+) {
+  var meeting = Meeting(last + 1), model = Model { people: last + 1 }
+  for move in moves {
+    match move {
+      :say(person, verb, figure) => say(edit meeting, edit model, person, verb, figure)
+      :pair_off(first, second) => {
+        say(edit meeting, edit model, first, :pledge, second)
+        say(edit meeting, edit model, second, :pledge, first)
+      }
+      :leave(person) => if person <= last and model.gone.add(person) { meeting.leave(cast[person]) }
+    }
+  }
+
+  told = meeting.ebb()
+  ranked = List.filled_by(model.people, person => person).sorted_by(person => -model.points(person))
+  for reader in ranked.filter(person => not model.gone.has(person)) {
+    text = told[cast[reader]]
+    best = ranked.first_items(3).map(person => {
+      if person == reader {
+        "YOU {model.points(person)}"
+      } else {
+        "{cast[person]} {model.points(person)}"
+      }
+    })
+
+    place = ranked.count(person => model.points(person) > model.points(reader)) + 1
+    expect text.contains("\nYour score is {model.points(reader)},")
+    expect text.contains("tide: {best.join(", ")}. You came {place} of {model.people}.\n")
+    for figure in model.people..8 {
+      fooled = ranked.count(person => model.trusts.get((person, figure)) == true)
+      ending = if fooled == 0 { "." } else { ", and fooled {fooled}." }
+      expect text.contains("\n{cast[figure]} was a copy{ending}\n")
+    }
+  }
+}
