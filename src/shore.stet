@@ -197,7 +197,7 @@ pub fn Shore.call_off(edit self, edit tx: Tx, party: Party) {
 fn Shore.begin_low_water(edit self, edit tx: Tx) {
   claim has_begun_low_water(old self, self, [])
 
-  @left_behind.retain((_, _) => false)
+  @left_behind = Table()
   @beats_to_flood = ebb_beats
   notice = forecast(@beat, ebb_beats)
   everyone: Party = @visitors.keys()
