@@ -10,16 +10,35 @@ const guess_stake = 10  // how far apart a right guess and a wrong one are, befo
 // How many of a tide's figures are people and how many are copies, not counting the guesser's.
 pub data Odds { people: Size, copies: Size }
 
-pub fn Odds.new(revealed: Ebb, guesser: Str) -> Odds {
+pub spec fn others(revealed: Ebb, name: Text) -> [Unmasked] {
+  revealed.figures.filter(figure => figure.name != name)
+}
+
+pub fn Odds.new(revealed: Ebb, guesser: Text) -> Odds {
+  claim result.people == others(revealed, guesser).count(figure => figure.truth is :person)
+  claim result.people + result.copies == others(revealed, guesser).size
+
   Odds {
     people: revealed.figures.count(figure => figure.name != guesser and figure.truth is :person),
     copies: revealed.figures.count(figure => figure.name != guesser and figure.truth is :mimic(_)),
   }
 }
 
+// This is the table in README.md.
+pub spec fn worth(is_trusted: Bool, was_person: Bool, odds: Odds) -> Int {
+  crowd = max(odds.people + odds.copies, 1)
+  match (is_trusted, was_person) {
+    (true, true) => 10 * odds.copies / crowd
+    (true, false) => min((-10 * odds.people).floor_div(crowd), -1)
+    (false, false) => 10 * odds.people / crowd
+    (false, true) => min((-10 * odds.copies).floor_div(crowd), -1)
+  }
+}
+
 // The likelier a guess was to be right, the less it pays and the more it costs.
 pub fn Odds.points(self, guess: Guess, is_right: Bool) -> Int {
   require @people + @copies > 0
+  claim result == worth(guess is :trust, is_right == (guess is :trust), self)
 
   share = match (guess, is_right) {
     (:trust, true) => @copies
@@ -33,7 +52,7 @@ pub fn Odds.points(self, guess: Guess, is_right: Bool) -> Int {
 }
 
 // A guess about this figure, and what it earned.
-pub data Marked { name: Text, points: Int }
+pub data Marked { name: Text, is_right: Bool, points: Int }
 
 pub table Fate | points: Int {
   returned     | 15
@@ -49,14 +68,19 @@ pub data Score {
   stacked: Int,
   real_partners: List<Text>,
   false_partners: List<Text>,
-  guessed_right: List<Marked>,
-  guessed_wrong: List<Marked>,
+  guesses: List<Marked>,
   pledge: Pledge?,
 }
 
 pub spec fn is_person_in(revealed: Ebb, name: Text) -> Bool {
   any figure in revealed.figures { figure.name == name and figure.truth is :person }
 }
+
+pub spec fn total_worth(guesses: Map<Text, Guess>, revealed: Ebb, odds: Odds) -> Int {
+  guesses.keys().sum(name => worth(guesses.get(name) == :trust, is_person_in(revealed, name), odds))
+}
+
+pub spec fn Score.for_guesses(self) -> Int { @guesses.sum(marked => marked.points) }
 
 pub fn Score.new(revealed: Ebb, player: Unmasked, poll: Poll) -> Score {
   spec guesses = poll.ballot(player.name).guesses
@@ -78,32 +102,41 @@ pub fn Score.new(revealed: Ebb, player: Unmasked, poll: Poll) -> Score {
   claim result.false_partners == player.partners.filter(name => not is_person_in(revealed, name))
 
   // **Guesses.** So does every guess. It's right if it trusts a person or doubts a copy.
-  claim result.guessed_right.map(marked => marked.name)
-    == guesses.keys().filter(name => (guesses.get(name) == :trust) == is_person_in(revealed, name))
-  claim result.guessed_wrong.map(marked => marked.name)
-    == guesses.keys().filter(name => (guesses.get(name) == :trust) != is_person_in(revealed, name))
+  claim result.guesses.map(marked => marked.name) == guesses.keys()
+  claim every marked in result.guesses {
+    marked.is_right == ((guesses.get(marked.name) == :trust) == is_person_in(revealed, marked.name))
+  }
+
   claim result.stacked == player.stacked
+
+  // Each is paid by the odds among all of the other figures.
+  claim result.for_guesses() == total_worth(guesses, revealed, Odds(revealed, player.name))
+
+  // **Pledges.** One is returned if it's to a person whose own pledge is to me.
+  claim result.pledge?.name == poll.ballot(player.name).pledged
+  claim if result.pledge is some(pledge) {
+    (pledge.fate is :to_a_copy) == not is_person_in(revealed, pledge.name)
+      and (pledge.fate is :returned)
+        == (is_person_in(revealed, pledge.name) and poll.ballot(pledge.name).pledged == player.name)
+  }
 
   ballot = poll.ballot(player.name)
   odds = Odds(revealed, player.name)
-  var guessed_right = List<Marked>(), guessed_wrong = List<Marked>()
-  for name, guess in ballot.guesses {
-    is_right = guess == right_guess(revealed, name)
-    marked = Marked { name, points: odds.points(guess, is_right) }
-    if is_right { guessed_right.push(marked) } else { guessed_wrong.push(marked) }
-  }
-
   Score {
     stacked: player.stacked,
     real_partners: player.partners.filter(name => revealed.was_person(name)),
     false_partners: player.partners.filter(name => not revealed.was_person(name)),
-    guessed_right,
-    guessed_wrong,
+    guesses: ballot.guesses.keys().map(name => mark(revealed, odds, name, ballot.guesses[name])),
     pledge: ballot.pledged.map(name => Pledge {
       name,
       fate: fate(revealed, poll, player.name, name),
     }),
   }
+}
+
+fn mark(revealed: Ebb, odds: Odds, name: Text, guess: Guess) -> Marked {
+  is_right = guess == right_guess(revealed, name)
+  Marked { name, is_right, points: odds.points(guess, is_right) }
 }
 
 fn fate(revealed: Ebb, poll: Poll, pledger: Text, chosen: Text) -> Fate {
@@ -120,15 +153,14 @@ pub fn Score.points(self) -> Int {
     == @stacked
       + 10 * @real_partners.size
       - 5 * @false_partners.size
-      + (@guessed_right + @guessed_wrong).sum(marked => marked.points)
+      + @for_guesses()
       + 15 * Int(@pledge?.fate == :returned)
       - 5 * Int(@pledge?.fate == :to_a_copy)
 
   @stacked * per_shell
     + @real_partners.size * per_task_with_person
     + @false_partners.size * per_task_with_copy
-    + total(@guessed_right)
-    + total(@guessed_wrong)
+    + total(@guesses)
     + (@pledge?.fate.points else 0)
 }
 
@@ -146,8 +178,8 @@ pub fn Score.lines(self) -> List<Text> {
     shells,
     task_line(@real_partners, per_task_with_person, "The sea spares what you did with"),
     task_line(@false_partners, per_task_with_copy, "The sea takes back what you did with"),
-    guess_line(@guessed_right, "You were right about"),
-    guess_line(@guessed_wrong, "You were wrong about"),
+    guess_line(@guesses.filter(marked => marked.is_right), "You were right about"),
+    guess_line(@guesses.filter(marked => not marked.is_right), "You were wrong about"),
     @pledge.map(pledge_line),
   ].filter_map(text => text)
 }
