@@ -1,4 +1,5 @@
-// Proves that a score follows from what happened on the beach. Nothing calls this code.
+// Proves that a score follows from what happened on the beach, and that guesses and pledges pay
+// fairly. Nothing calls this code.
 import ./ballot { Guess, Poll }
 import ./ebb { Ebb, Unmasked }
 import ./score { is_person_in, Odds, others, Pledge, Score, total_worth, worth }

@@ -1,5 +1,5 @@
-// Proves that nothing I'm sent before the ebb depends on which of the others are copies, or on who
-// else is connected. Nothing calls this code.
+// Proves that nothing I'm sent before the ebb depends on which of the others are copies, on who
+// else is connected, or on their guesses and pledges. Nothing calls this code.
 //
 // It compares two worlds, which look alike to me and may differ in everything else. There's a
 // function for each thing that talk.stet and moon.stet do to the shore, which shows that the worlds

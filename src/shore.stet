@@ -89,6 +89,11 @@ pub fn Shore.arrive(edit self) -> VisitorId {
 }
 
 pub fn Shore.leave(edit self, id: VisitorId) {
+  // **Pledges.** Leaving changes nobody's guesses or pledge, not even the leaver's.
+  claim every owner: VisitorId {
+    if (old self).ballot_of(owner) is some(signed) { identical(@ballot_of(owner), some(signed)) }
+  }
+
   if @ballot_of(id) is some(signed) { @left_behind.put(id, signed) }
   @visitors.remove(id)
 }
@@ -167,12 +172,30 @@ pub fn Shore.show(edit self, edit tx: Tx, party: Party, views: [View], beats_lef
 pub fn Shore.ebb(edit self, edit tx: Tx, party: Party, revealed: Frozen<Ebb>) {
   claim has_begun_low_water(old self, self, party)
 
+  // **Standing.** Everyone's ebb is worked out from the same ballots, and has the same standing.
+  claim before Visitor.ebb(_, unmasked, ballots, ranked) {
+    unmasked.value == revealed.value
+      and identical(ballots, (old self).poll(party))
+      and last Standing.new(truths, counted) returned made
+      and truths == revealed.value
+      and identical(counted, ballots)
+      and made == ranked
+  }
+
   poll = @poll(party)
   @announce(edit tx, party, :ebb(revealed, poll, Standing(revealed.value, poll)))
   @begin_low_water(edit tx)
 }
 
 fn Shore.poll(self, party: Party) -> Poll {
+  // **Seats.** What counts under my name is my own ballot, given that nobody else has that name.
+  claim every id in party {
+    if @ballot_of(id) is some(signed)
+        and every other in party { other == id or @ballot_of(other)?.name != signed.name } {
+      identical(result.ballots.get(signed.name), some(signed.ballot))
+    }
+  }
+
   var poll = Poll {}
   for id in party {
     if @ballot_of(id) is some(signed) { poll.ballots[signed.name] = signed.ballot }

@@ -11,6 +11,16 @@ pub data Entry { name: Text, points: Int }
 pub type Standing { pub readonly entries: List<Entry> }
 
 pub fn Standing.new(revealed: Ebb, poll: Poll) -> Standing {
+  // **Standing.** It has each person once, with the score that their own ebb gives them.
+  claim result.entries.size == revealed.figures.count(figure => figure.truth is :person)
+  claim every figure in revealed.figures {
+    if figure.truth is :person
+        and Score(revealed, figure, poll) returns earned
+        and earned.points() returns points {
+      result.entries.has(Entry { name: figure.name, points })
+    }
+  }
+
   var entries = List<Entry>()
   for figure in revealed.figures {
     if figure.truth is :person {
