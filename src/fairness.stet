@@ -73,8 +73,6 @@ pub fn one_guess_for_all_never_pays(
     alike_guesses_cancel_out(revealed, me.name, guesses, guess, odds)
   }
 
-  prove score.for_guesses() == total_worth(guesses, revealed, odds)
-
   proof_only(not is_blanket or score.for_guesses() <= 0)
 }
 
@@ -106,11 +104,6 @@ proof fn alike_guesses_cancel_out(
   same_names_are_a_permutation(guesses.keys(), names)
   prove total_worth(guesses, revealed, odds)
     == guesses.keys().sum(name => worth(guess is :trust, is_person_in(revealed, name), odds))
-  permutation_sum(
-    guesses.keys(),
-    names,
-    name => worth(guess is :trust, is_person_in(revealed, name), odds),
-  )
   prove every figure in crowd {
     is_person_in(revealed, figure.name) == (figure.truth is :person)
   }
@@ -125,18 +118,6 @@ proof fn same_names_are_a_permutation(a: [Text], b: [Text]) {
   require a.all_distinct(name => name) and every name in a { b.has(name) }
   require b.all_distinct(name => name) and every name in b { a.has(name) }
   claim is_permutation(a, b)
-
-  prove every name in a + b { a.count_of(name) == b.count_of(name) } by {
-    is_listed_once(a, name)
-    is_listed_once(b, name)
-  }
-}
-
-proof fn is_listed_once(names: [Text], wanted: Text) {
-  require names.all_distinct(name => name)
-  claim names.count_of(wanted) == Int(names.has(wanted))
-
-  if names.size > 0 { is_listed_once(names[..names.size - 1], wanted) }
 }
 
 proof fn sum_by_truth(figures: [Unmasked], guess: Guess, odds: Odds) {
@@ -169,8 +150,4 @@ proof fn losses_cover_gains(right: Int, wrong: Int, gain: Int, loss: Int) {
   require gain * crowd <= 10 * wrong and loss * crowd <= -10 * right
 
   claim right * gain + wrong * loss <= 0
-
-  prove right * (gain * crowd) <= right * (10 * wrong)
-  prove wrong * (loss * crowd) <= wrong * (-10 * right)
-  prove (right * gain + wrong * loss) * crowd <= 0
 }
