@@ -21,11 +21,20 @@ fn read_until(client: net.Conn, marker: Str) -> Text {
 fn play_tide(client: net.Conn) -> Text {
   flood = read_until(client, "@ you")
   client.add(plan.bytes)
-  flood + read_until(client, "Your score")
+
+  // This trusts everyone in sight who has an initial of their own, and pledges to the last.
+  for initial in "abcdefghijklmnopqrstuvwxyz".chars { client.add("pledge {initial}\n".bytes) }
+  flood + read_until(client, " of {players}.\n")
 }
 
 fn name_in(transcript: Str) -> Text {
   (transcript.cut_text("Your name is ").1 else panic("no name was given")).cut('.').0
+}
+
+// The best of the tide, with the reader's name in place of YOU.
+fn best_in(transcript: Str) -> Text {
+  standing = transcript.cut_text("Best of the tide: ").1 else panic("no standing was given")
+  standing.cut('.').0.replace("YOU", name_in(transcript))
 }
 
 fn main() {
@@ -49,9 +58,11 @@ fn main() {
   second = tasks.map_index(players, index => play_tide(clients[index]))
   for index in 0..players {
     if name_in(first[index]) == name_in(second[index]) { panic("a player kept their name") }
+    if best_in(second[index]) != best_in(second[0]) { panic("two ebbs disagree on the standing") }
   }
 
   if not second.any(text => text.contains("(tide ")) { panic("no copy borrowed from real play") }
+  if not (first + second).any(text => text.contains("to each other")) { panic("no pledge paid") }
 
   // On Windows, :term is a kill.
   stopped = exec.stop(server, :term, 10s)
