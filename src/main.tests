@@ -370,6 +370,13 @@ fn meet(players: [Str]) -> List<Text> {
 
 test "a pledge stands after its connection drops, and whoever reconnects is a newcomer" {
   with_server(() => {
+    // The shore may already have kept and forgotten someone's ballot, in an earlier tide.
+    if each(false, true) {
+      _ = await_name("cat")
+      close("cat")
+      wait(85s)
+    }
+
     [ann, bob] = meet(["ann", "bob"]) else panic("each has a name")
     expect send("bob", "pledge {ann}\n").contains("You pledge yourself to {ann}.\n")
     close("bob")
