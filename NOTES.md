@@ -1,7 +1,7 @@
 # Notes
 
 ## Open questions
-None.
+- Should `where` follow a figure that moves while it's out of my sight? The ticket doesn't say, and none of its cases has one that does. That would break rule 3, and tell people what no copy can know, so `where` points to where I last saw the figure.
 
 ## Rules that must always hold
 1. Everything a copy does, even standing still, is something that was done at a recorded moment, and the ebb can name that moment.
@@ -17,6 +17,8 @@ None.
 11. A pledge pays both of us or neither, and everyone's ebb agrees on each person's score.
 12. Giving every other figure the same guess never earns more than 0 for guesses.
 13. Nothing I'm sent before the ebb depends on anyone else's guesses or pledge.
+14. `where` never disagrees with a figure's line beside the map that `look` would draw.
+15. Apart from its reply, asking `where` changes nothing for me or for anyone else.
 
 ## Other rules
 - The beach has one stretch, with eight figures, for every five people or fewer. Copies make up the rest, so the crowd's size never tells me that I'm alone. The beach's width may give the headcount to within five.
@@ -38,7 +40,8 @@ None.
 - Only each person's final guesses and pledge count, which are those that they have when the ebb is told. Of a person whom I met, I learn what they made of me, and never whom else they picked. Of a copy that I met, I learn how many people trusted it, including me.
 - The standing lists up to three people, met or not, by this tide's score, and equal scores by name. I'm sorted by my name, and shown as YOU. My place is one more than the number who scored more.
 - A gesture's line names the source that the copy used most for it, and the first used among equals. If any are my own visits, it chooses among those alone. It counts the other sources, and each recording is one source.
-- I can only guess about, or pledge myself to, figures that I've seen. `trace` covers everyone in the last tide that I played.
+- I can only guess about, pledge myself to, or ask `where` about figures that I've seen in this tide. `trace` covers everyone in the last tide that I played.
+- `where` counts from where I stand to the spot where I last saw the figure. Its words are the same whether or not they're in sight. If I go back and they've gone, it still points to that spot, even if that's "right here", until I see them again.
 - A visit is recorded up to its last action, and only if it had at least eight. Copies are never recorded.
 - The sea keeps the latest 200 visits, and all of the seeded examples. A recording has a tide's number and name, and nothing else about the player.
 - A tide's recordings are saved at its ebb. They're forgotten if it's cut off by a shutdown or a fault, or if they can't be saved, which is logged.
