@@ -43,6 +43,10 @@ pub spec fn covers(stretches: Int, x: Int, y: Int) -> Bool {
   0 <= x < stretches * stretch_width and 0 <= y < depth
 }
 
+pub fn Offset.minus(self, other: Offset) -> Offset {
+  Offset { east: @east - other.east, south: @south - other.south }
+}
+
 // For sight and reach, a diagonal counts as one pace.
 pub fn Offset.paces(self) -> Int { max(@east.abs(), @south.abs()) }
 

@@ -1,4 +1,5 @@
 // One connected player: what they know, and what they have yet to be sent.
+import ./acquaintances { Acquaintances }
 import ./actions { Action }
 import ./archive
 import ./ballot { Ballot, Guess, Poll, SignedBallot }
@@ -35,7 +36,7 @@ type Outing {
   seen: View,
   plan: List<Action> = [],
   has_plan_ended: Bool = false,  // on this beat
-  met: List<Text> = [],
+  met: Acquaintances,
   ballot: Ballot = Ballot(),
 }
 
@@ -140,22 +141,21 @@ fn Outing.stop(edit self) -> Text {
   "You forget your plan."
 }
 
-// Only those who've been met can be named, so a guess can't be used to probe for names.
 fn Outing.guess(edit self, guess: Guess, typed: Str) -> Text {
-  index = names.find(typed, @met) else return not_met
-  @ballot.guess(@met[index], guess)
-  "You take {@met[index]} for {guess.noun}."
+  name = @met.find(typed) else return not_met
+  @ballot.guess(name, guess)
+  "You take {name} for {guess.noun}."
 }
 
 fn Outing.pledge(edit self, typed: Str) -> Text {
-  index = names.find(typed, @met) else return not_met
-  @ballot.pledge(@met[index])
-  "You pledge yourself to {@met[index]}."
+  name = @met.find(typed) else return not_met
+  @ballot.pledge(name)
+  "You pledge yourself to {name}."
 }
 
 fn Outing.acquaintances(self) -> Text {
-  if @met.is_empty() { return "You've met nobody yet." }
-  entries = @met.map(name => if @ballot.pledged == name {
+  if @met.last_seen.is_empty() { return "You've met nobody yet." }
+  entries = @met.names().map(name => if @ballot.pledged == name {
     "{name} (pledged)"
   } else if @ballot.guesses.get(name) is some(guess) {
     "{name} ({guess.noun}?)"
@@ -172,7 +172,7 @@ pub fn Visitor.flood(edit self, number: Int, seen: View) {
   claim @seen() == seen and @plan().is_empty()
 
   @tell("\nTIDE {number} comes in. Your name is {seen.me.name}.\n{narration.picture(seen)}")
-  @outing = Outing { seen, met: seen.others.map(other => other.name) }
+  @outing = Outing { seen, met: Acquaintances(seen) }
 }
 
 pub fn Visitor.take_choice(edit self) -> Action {
@@ -196,7 +196,7 @@ pub fn Visitor.show(edit self, seen: View) {
   edit outing = @outing else panic("only those on the beach are shown it")
   news = narration.news(outing.seen, seen)
   outing.seen = seen
-  for other in seen.others { outing.met.push_unique(other.name) }
+  outing.met.note(seen)
 
   was_refused = seen.me.refusal is not none
   is_plan_spoiled = was_refused and not outing.plan.is_empty()
@@ -223,7 +223,7 @@ pub fn Visitor.ebb(edit self, revealed: Frozen<Ebb>, poll: Poll, standing: Stand
 
   outing = @outing.take() else panic("only those on the beach see its ebb")
   name = outing.seen.me.name
-  @tell("\n{revealed.value.who_was_who(poll, name, outing.met, @visits)}")
+  @tell("\n{revealed.value.who_was_who(poll, name, outing.met.names(), @visits)}")
 
   me = revealed.figures.first_where(figure => figure.name == name)
     else panic("the ebb has everyone")
