@@ -10,6 +10,7 @@ pub type Command =
   | guess(Guess, name: Text)
   | pledge(name: Text)
   | who
+  | locate(name: Text?)  // none for the pledged figure
   | trace(name: Text)
   | help
   | quit
@@ -32,6 +33,8 @@ pub const help = """
     pledge NAME trust someone, and pick them in the hope that they'll pick you
                 (a later pledge replaces it, and doubting them withdraws it)
     who         list those you've met, your guesses and your pledge
+    where NAME  count the steps to where you last saw someone
+                (where alone asks about the figure that you're pledged to)
     trace NAME  after an ebb, list where a copy got each action
     help        this list
     quit        go home
@@ -56,6 +59,8 @@ pub fn parse(line: Str) -> Command? {
     ["doubt", name] => :guess(:doubt, name)
     ["pledge", name] => :pledge(name)
     ["who"] => :who
+    ["where"] => :locate(none)
+    ["where", name] => :locate(name)
     ["stop"] => :stop
     ["help"] | ["?"] => :help
     ["quit"] => :quit

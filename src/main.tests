@@ -423,3 +423,27 @@ test "a pledge pays both or neither, when players pledge and leave just as the t
     }
   })
 }
+
+test "where leads two players back to each other, in this tide only" {
+  set_time_limit(120s)
+  with_server(() => {
+    on_the_dunes = "You are up on the dunes, waiting for the tide.\n".repeat(2)
+    expect send("ann", "help\n").contains("\n  where NAME ")
+    expect send("ann", "where\nwhere bob\n") == on_the_dunes
+
+    [ann, bob] = meet(["ann", "bob"]) else panic("each has a name")
+    _ = send("ann", "pledge {bob}\ne 6 s 2\n")
+    wait(9s)
+    lines = [("ann", "where\n"), ("bob", "where {ann}\n")]
+    told = simulate(only: [], () => tasks.map(lines, ((player, line)) => send(player, line)))
+    expect told[0].contains("\nLook for {bob} 2 north 6 west.\n")
+    expect told[1].contains("\nLook for {ann} 3 east.\n")
+    expect told.all(text => text.count("Look for") == 1)
+
+    _ = receive_until("ann", "The next tide")
+    expect send("ann", "where\nwhere {bob}\n") == on_the_dunes
+    _ = await_name("ann")
+    expect send("ann", "where\n") == "You're pledged to nobody. Type where NAME.\n"
+    expect send("ann", "where {bob}\n") == "That doesn't pick out anyone you've met. Type who.\n"
+  })
+}

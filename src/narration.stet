@@ -66,6 +66,8 @@ fn caption(seen: View, other: Sighting) -> Text {
   "{other.name.first_bytes(1)} {other.name}, {place}{holding}"
 }
 
+pub fn directions(name: Str, offset: Offset) -> Text { "Look for {name} {bearing(offset)}." }
+
 fn bearing(offset: Offset) -> Text {
   var parts = List<Text>()
   if offset.south < 0 { parts.push("{-offset.south} north") }

@@ -1,4 +1,5 @@
 import random { Rng }
+import ./beach { Beach }
 import ./ebb { Unmasked }
 import ./memory { Memory }
 import ./sand { Spot }
@@ -59,9 +60,12 @@ fn Game.play_tide(edit self, number: Int, people: tide.Headcount, memory: Memory
 
 // I type an action, and then everything that gets a reply.
 fn Game.probe(edit self, action: Action) {
-  for line in ["stop", action.word(), "look", "who", "hlep", "n 80"] { @shore.obey(@me, line) }
+  for line in ["stop", action.word(), "look", "who", "where", "hlep", "n 80"] {
+    @shore.obey(@me, line)
+  }
+
   for name in @names {
-    for verb in ["trust", "doubt", "pledge", "trace"] { @shore.obey(@me, "{verb} {name}") }
+    for verb in ["trust", "doubt", "pledge", "where", "trace"] { @shore.obey(@me, "{verb} {name}") }
   }
 
   outbox = @shore.take_outbox(@me)
@@ -405,4 +409,112 @@ test "every ebb agrees with a model on the scores and the standing" (
       expect text.contains("\n{cast[figure]} was a copy{ending}\n")
     }
   }
+}
+
+// ## Finding someone again
+
+// Ann and Bob, who are people, on a staged beach. Any other figure stands still.
+type Stroll { shore: Shore, beach: Beach, ids: Map<Text, VisitorId> }
+
+fn Stroll.new(rows: [Str]) -> Stroll {
+  var shore = Shore { beat: 1s }, tx = Tx.for_test()
+  ids = Map.of(cast[..2], name => (name, shore.arrive()))
+  var stroll = Stroll { shore, beach: stage(rows), ids }
+  stroll.shore.flood(edit tx, 1, ids.values(), stroll.views())
+  for name in ids.keys() { _ = stroll.sent_to(name) }
+  stroll
+}
+
+fn Stroll.views(self) -> List<View> { [View(@beach, 0), View(@beach, 1)] }
+
+fn Stroll.sent_to(edit self, name: Text) -> Text { @shore.take_outbox(@ids[name]).text }
+
+fn Stroll.reply(edit self, name: Text, line: Str) -> Text {
+  @shore.obey(@ids[name], line)
+  @sent_to(name).trim_end()
+}
+
+// Returns what Ann and Bob are each sent in these beats.
+fn Stroll.pass(edit self, beats: Int) -> List<Text> {
+  var tx = Tx.for_test()
+  for _ in 0..beats {
+    var attempts = @shore.take_choices(@ids.values()).map(choice => choice else :rest)
+    attempts.grow_to(@beach.figures.size, :rest)
+    @beach.advance(attempts)
+    @shore.show(edit tx, @ids.values(), @views(), beats_per_tide - @beach.beat)
+  }
+
+  @ids.keys().map(name => @sent_to(name))
+}
+
+test "where follows someone who's in sight" {
+  var stroll = Stroll(["B..", "..A", "..V"])
+  expect stroll.reply("Ann", each("where bob", "WHERE B")) == "Look for Bob 1 north 2 west."
+  expect stroll.reply("Bob", "where ann") == "Look for Ann 1 south 2 east."
+
+  _ = stroll.reply("Bob", "s e 2")
+  _ = stroll.pass(1)
+  expect stroll.reply("Ann", "where bob") == "Look for Bob 2 west."
+  _ = stroll.pass(2)
+  expect stroll.reply("Ann", "where bob") == "Look for Bob right here."
+}
+
+test "where counts from where I stand, and my plan goes on" {
+  var stroll = Stroll(["B..", "..A", "..V"])
+  _ = stroll.reply("Ann", "e 4 s")
+  _ = stroll.pass(1)
+  expect stroll.reply("Ann", "where bob") == "Look for Bob 1 north 3 west."
+  expect not stroll.pass(3)[0].contains("@ you")
+  expect stroll.pass(1)[0].contains("@ you")
+  expect stroll.reply("Ann", "where bob") == "Look for Bob 2 north 6 west."
+}
+
+test "where doesn't follow anyone into the mist" {
+  var stroll = Stroll(["A..B"])
+  _ = stroll.reply("Ann", "pledge bob")
+  _ = stroll.reply("Bob", "e 4 s 2")
+  _ = stroll.pass(6)
+  question = each("where bob", "where")
+  expect stroll.reply("Ann", question) == "Look for Bob 3 east."
+
+  _ = stroll.reply("Ann", "e 4")
+  _ = stroll.pass(3)
+  expect stroll.reply("Ann", question) == "Look for Bob right here."
+  expect stroll.pass(1)[0].contains("B Bob, 2 south 3 east\n")
+  expect stroll.reply("Ann", question) == "Look for Bob 2 south 3 east."
+}
+
+test "where counts the step that loses someone, but not one that's refused" {
+  var stroll = Stroll([".A..B"])
+  _ = stroll.reply("Ann", "w 2")
+  _ = stroll.reply("Bob", "s")
+  expect stroll.pass(2)[0].contains("Bob is lost in the mist.\nThe sand ends there.\n")
+  expect stroll.reply("Ann", "where bob") == "Look for Bob 4 east."
+}
+
+test "where alone asks about the figure that I'm pledged to" {
+  var stroll = Stroll(["AB", "", "", "V"])
+  expect stroll.reply("Ann", "where") == "You're pledged to nobody. Type where NAME."
+  for (line, answer) in [
+    ("pledge v", "Look for Vera 3 south."),
+    ("pledge b", "Look for Bob 1 east."),
+    ("doubt b", "You're pledged to nobody. Type where NAME."),
+  ] {
+    _ = stroll.reply("Ann", line)
+    expect stroll.reply("Ann", "where") == answer
+  }
+}
+
+test "asking where on every beat of a task changes nothing for either of us" {
+  var asking = Stroll(["A#B", "V"]), silent = Stroll(["A#B", "V"])
+  for name in cast[..2] {
+    expect asking.reply(name, "lift") == silent.reply(name, "lift")
+  }
+
+  for _ in 0..5 {
+    expect asking.reply("Ann", "where bob") == "Look for Bob 2 east."
+    expect asking.pass(1) == silent.pass(1)
+  }
+
+  expect asking.beach.feats.size == 1
 }

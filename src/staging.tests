@@ -8,15 +8,18 @@ import ./seeds
 import ./situation { Situation }
 import ./tide { beats_per_tide }
 
-const cast: List<Text> = ["Ann", "Bob", "Cat"]
+const cast: List<Text> = ["Ann", "Bob", "Cat", "Vera"]
 
-// Builds a beach from a picture of its north-west corner, where A, B and C are Ann, Bob and Cat.
+// Builds a beach from a picture of its north-west corner, where the cast go by their initials.
 pub fn stage(rows: [Str]) -> Beach {
   var figures = List<Figure>(), things = Map<Spot, Thing>()
   for y, row in rows {
     for x, symbol in row.bytes {
       at = Spot { x, y }
-      if symbol is 'A'..='C' { figures.push(Figure { name: cast[symbol - 'A'], at }) }
+      for name in cast {
+        if name[0] == symbol { figures.push(Figure { name, at }) }
+      }
+
       for thing in Thing.all {
         if thing.symbol[0] == symbol { things[at] = thing }
       }

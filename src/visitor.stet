@@ -27,6 +27,7 @@ const welcome = """
 const cut_off = "You fell too far behind."
 const still_waiting = "You are up on the dunes, waiting for the tide."
 const not_met = "That doesn't pick out anyone you've met. Type who."
+const not_pledged = "You're pledged to nobody. Type where NAME."
 
 // If `is_last` is set, the connection ends after this text.
 pub data Outbox { text: Text = "", is_last: Bool = false }
@@ -107,6 +108,7 @@ pub fn Visitor.obey(edit self, line: Str) {
     :guess(guess, name) => @on_the_beach(outing => outing.guess(guess, name))
     :pledge(name) => @on_the_beach(outing => outing.pledge(name))
     :who => @on_the_beach(outing => outing.acquaintances())
+    :locate(name) => @on_the_beach(outing => outing.locate(name))
     :trace(name) => @tell(@history_of(name))
     :help => @tell(commands.help)
     :quit => {
@@ -151,6 +153,15 @@ fn Outing.pledge(edit self, typed: Str) -> Text {
   name = @met.find(typed) else return not_met
   @ballot.pledge(name)
   "You pledge yourself to {name}."
+}
+
+fn Outing.locate(self, typed: Text?) -> Text {
+  name = match typed {
+    some(start) => @met.find(start) else return not_met
+    none => @ballot.pledged else return not_pledged
+  }
+
+  narration.directions(name, @met.last_seen[name])
 }
 
 fn Outing.acquaintances(self) -> Text {

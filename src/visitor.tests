@@ -89,6 +89,21 @@ test "a pledge is refused as a trust is, which leaves the earlier one and the pl
   expect visitor.take_choice() == :step(:south)
 }
 
+test "where finds names, and is refused, as a trust is" {
+  var visitor = Visitor()
+  visitor.flood(1, View(huddle(["Ann", "Bob", "Vera", "Verain"]), 0))
+  _ = visitor.take_outbox()
+  expect visitor.reply("where verai") == "Look for Verain right here."
+  expect visitor.reply("where {each("ann", "cat", "ver")}")
+    == "That doesn't pick out anyone you've met. Type who."
+  expect visitor.reply("where bob vera") == "The wind takes your words. Type help."
+}
+
+test "where doesn't let on that someone I haven't met is on the beach" {
+  var visitor = on_beach(["AB..C"])
+  expect visitor.reply("where cat") == "That doesn't pick out anyone you've met. Type who."
+}
+
 // Plays a tide alone, among copies that only know this recording. Returns the player's own
 // recording, if there is one, and all that the ebb and its traces say.
 fn Visitor.play(edit self, number: Int, plan: Str, lent: Recording) -> (Recording?, Text) {
