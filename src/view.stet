@@ -29,7 +29,9 @@ pub data View {
   landmarks: List<Landmark>,  // nearest first
 }
 
-spec fn is_within_three(a: Spot, b: Spot) -> Bool { -3 <= a.x - b.x <= 3 and -3 <= a.y - b.y <= 3 }
+pub spec fn is_within_three(a: Spot, b: Spot) -> Bool {
+  -3 <= a.x - b.x <= 3 and -3 <= a.y - b.y <= 3
+}
 
 spec fn is_in_sight(offset: Offset) -> Bool { -3 <= offset.east <= 3 and -3 <= offset.south <= 3 }
 
@@ -40,7 +42,7 @@ spec fn sand_in_sight(beach: Beach, here: Spot) -> (Int, Int, Int, Int) {
 }
 
 // The others who are within three paces of here, out of the first `count` figures.
-spec fn others_near(here: Spot, beach: Beach, figure: Int, count: Int) -> [Int] {
+pub spec fn others_near(here: Spot, beach: Beach, figure: Int, count: Int) -> [Int] {
   range_list(0, min(count, beach.figures.size))
     .filter(index => index != figure and is_within_three(here, beach.figures[index].at))
 }

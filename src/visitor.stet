@@ -40,6 +40,11 @@ type Outing {
   met: Acquaintances,
   ballot: Ballot = Ballot(),
 }
+  // **Where.** It never disagrees with the view that the map is drawn from.
+  claim @met.agrees_with(@seen)
+
+  // There's always somewhere to look for the figure that I'm pledged to.
+  claim if @ballot.pledged is some(name) { @met.last_seen.has(name) }
 
 pub type Visitor {
   outbox: Outbox = Outbox {},
@@ -98,6 +103,11 @@ pub fn Visitor.obey(edit self, line: Str) {
     some(:act(more)) if @seen() is not none and planned.size + more.size <= 80 => planned + more
     some(:stop) => []
     else => planned
+  }
+
+  // **Where.** Apart from its reply, asking changes nothing.
+  claim if commands.parse(line) is some(:locate(_)) {
+    identical(self, Visitor { ..old self, outbox: @outbox })
   }
 
   command = commands.parse(line) else return @tell("The wind takes your words. Type help.")
