@@ -518,3 +518,23 @@ test "asking where on every beat of a task changes nothing for either of us" {
 
   expect asking.beach.feats.size == 1
 }
+
+test "where agrees with each line beside the map, and asking changes nothing" (
+  beats: List<(Action, Action)>,
+) {
+  rows: List<Str> = ["*A#B", "^..V"]
+  var asking = Stroll(rows), silent = Stroll(rows)
+  for (ann, bob) in beats.first_items(beats_per_tide) {
+    for (name, action) in [("Ann", ann), ("Bob", bob)] {
+      expect asking.reply(name, action.word()) == silent.reply(name, action.word())
+      for other in ["Ann", "Bob", "Vera"] {
+        answer = asking.reply(name, "where {other}")
+        picture = asking.reply(name, "look")
+        caption = picture.cut_text("{other.first_bytes(1)} {other}, ").1 else continue
+        expect answer == "Look for {other} {caption.cut('\n').0.cut(',').0}."
+      }
+    }
+
+    expect asking.pass(1) == silent.pass(1)
+  }
+}

@@ -23,7 +23,10 @@ fn play_tide(client: net.Conn) -> Text {
   client.add(plan.bytes)
 
   // This trusts everyone in sight who has an initial of their own, and pledges to the last.
-  for initial in "abcdefghijklmnopqrstuvwxyz".chars { client.add("pledge {initial}\n".bytes) }
+  for initial in "abcdefghijklmnopqrstuvwxyz".chars {
+    client.add("pledge {initial}\nwhere {initial}\n".bytes)
+  }
+
   flood + read_until(client, " of {players}.\n")
 }
 
@@ -59,6 +62,9 @@ fn main() {
   for index in 0..players {
     if name_in(first[index]) == name_in(second[index]) { panic("a player kept their name") }
     if best_in(second[index]) != best_in(second[0]) { panic("two ebbs disagree on the standing") }
+    if second[index].count("Look for ") != second[index].count("You pledge yourself to ") {
+      panic("where and pledge disagree on who has been met")
+    }
   }
 
   if not second.any(text => text.contains("(tide ")) { panic("no copy borrowed from real play") }
