@@ -333,6 +333,7 @@ fn Beach.take_turns(edit self, attempts: [Action]) {
       }
     }
 
+    // Those whose turn is still to come are as they were when the beat began.
     invariant every index in turn..@figures.size { @figures[index] == (old @figures)[index] }
 
     spec waiting = @figures
