@@ -123,6 +123,12 @@ pub fn each_beat_looks_the_same(edit a: Game, edit b: Game, edit tx: Tx) fails n
 
   a.play_beat(edit tx)
   b.play_beat(edit tx)
+
+  // I'm shown the same view. Without this, the proof takes a long search.
+  prove if a.tide.tried == b.tide.tried {
+    identical(a.tide.beach, b.tide.beach)
+      and a.world.shore.visitor(a.world.me)?.seen() == b.world.shore.visitor(b.world.me)?.seen()
+  }
 }
 
 fn Game.play_beat(edit self, edit tx: Tx) {
