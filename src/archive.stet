@@ -30,6 +30,9 @@ pub fn Archive.memory(self) -> Memory {
 }
 
 fn Archive.add(edit self, tide: Int, recordings: [Recording]) {
+  // **Recordings.** No one tide can crowd out the others.
+  proved require recordings.size <= 10
+
   @last_tide = tide
   for index, recording in recordings { @recordings.insert((tide, index), recording) }
 
@@ -39,6 +42,8 @@ fn Archive.add(edit self, tide: Int, recordings: [Recording]) {
 
 // The game goes on if this fails, with the recordings that it already had.
 pub fn save(tide: Int, recordings: [Recording]) {
+  proved require recordings.size <= 10
+
   database.change(rules.no_caller(), (archive, _) => archive.add(tide, recordings)) catch e {
     Log.line("tide {tide} may not have been saved: {e}")
   }

@@ -88,6 +88,54 @@ test "each person's recording has their own deeds under their own name, and no c
   expect deeds.get(:visit(7, names[2])) == List.filled(80, Action.gesture(:bow))
 }
 
+// Plays a tide in which each person nods this many times. Returns the seats that were recorded.
+fn recorded_seats(deeds: [Int], luck: Luck) -> List<Int> {
+  var tide = Tide(deeds.size, 1, memory_of_only(:rest), luck)
+  names = tide.views().map(seen => seen.me.name)
+  for beat in 0..beats_per_tide {
+    tide.advance(deeds.map(count => if beat < count { Action.gesture(:nod) } else { Action.rest }))
+  }
+
+  (revealed, recordings) = tide.ebb(1)
+  recorded = revealed.figures.filter(figure => figure.was_recorded).map(figure => figure.name)
+  expect recordings.size == recorded.size
+  expect recorded.all(name => recordings.any(kept => kept.origin == :visit(1, name)))
+  recorded.map(name => names.find(name) else panic("a copy was recorded")).sorted()
+}
+
+test "those who did too little take none of the 10 places" (luck: Luck) {
+  deeds = List.filled(15, 7) + List.filled(10, 8)
+  expect recorded_seats(deeds, luck) == List.filled_by(10, index => 15 + index)
+}
+
+type Few = Int where 0 <= it <= 25
+
+test "whoever plays, all the visits that qualify are recorded, up to 10" (
+  idle: Few,
+  busy: Few,
+  luck: Luck,
+) {
+  var deeds =
+    List.filled_by(idle, index => index % 8) + List.filled_by(busy, index => 8 + 3 * index)
+  var rng = random.new(luck.scenery)
+  rng.shuffle(edit deeds)
+  seats = recorded_seats(deeds, luck)
+  expect seats.size == min(busy, 10) and seats.all(seat => deeds[seat] >= 8)
+}
+
+test "each of 20 visits is kept about half of the time, whenever it began and however long it was" {
+  set_time_limit(120s)
+  deeds = List.filled_by(20, seat => 8 + seat)
+  var counts = [0; 20]
+  for secrets in 0..200 {
+    for seat in recorded_seats(deeds, Luck { scenery: 1, secrets: u64(secrets) }) {
+      counts[seat] += 1
+    }
+  }
+
+  expect counts.all(count => 75 <= count <= 125)
+}
+
 type Pause = Int where 0 <= it <= 20
 type Habits = List<(Pause, Action)> where it.size <= 4
 type Visits = List<Habits> where 1 <= it.size <= 3
