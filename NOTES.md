@@ -19,6 +19,7 @@
 13. Nothing I'm sent before the ebb depends on anyone else's guesses or pledge.
 14. `where` never disagrees with a figure's line beside the map that `look` would draw.
 15. Apart from its reply, asking `where` changes nothing for me or for anyone else.
+16. No tide adds more than 10 recordings.
 
 ## Other rules
 - The beach has one stretch, with eight figures, for every five people or fewer. Copies make up the rest, so the crowd's size never tells me that I'm alone. The beach's width may give the headcount to within five.
@@ -42,8 +43,8 @@
 - A gesture's line names the source that the copy used most for it, and the first used among equals. If any are my own visits, it chooses among those alone. It counts the other sources, and each recording is one source.
 - I can only guess about, pledge myself to, or ask `where` about figures that I've seen in this tide. `trace` covers everyone in the last tide that I played.
 - `where` counts from where I stand to the spot where I last saw the figure. Its words are the same whether or not they're in sight. If I go back and they've gone, it still points to that spot, even if that's "right here", until I see them again.
-- A visit is recorded up to its last action, and only if it had at least eight. Copies are never recorded.
-- The sea keeps the latest 200 visits, and all of the seeded examples. A recording has a tide's number and name, and nothing else about the player.
+- A visit is recorded up to its last action, and only if it had at least eight. Copies are never recorded. If more than 10 visits qualify in a tide, each has the same chance of being kept, and nothing else changes for the players of the others.
+- The sea keeps the latest 200 visits, and all of the seeded examples. Saved data that has more than 10 from one tide keeps them until they're the oldest. A recording has a tide's number and name, and nothing else about the player.
 - A tide's recordings are saved at its ebb. They're forgotten if it's cut off by a shutdown or a fault, or if they can't be saved, which is logged.
 - The game waits for each save, so a hung disk pauses it for everyone.
 - Odd and even tides have different names, so one may come back after two tides. A tide's number is saved as it comes in. If that fails and the server restarts, the number and its names may be used again.

@@ -289,6 +289,23 @@ test "copies borrow from a real visit, which outlasts a power failure" {
   })
 }
 
+test "every dancer is in the standing, but at most 10 are credited with a copy's dance" {
+  set_time_limit(120s)
+  with_server(() => {
+    dancers = crowd[..15]
+    ebbs = tasks.map(dancers, player => {
+      _ = await_name(player)
+      _ = send(player, "dance 80\n")
+      receive_until(player, "The next tide")
+    })
+
+    expect ebbs.all(text => text.contains("You came 1 of 15.\n"))
+
+    _ = tasks.map(dancers, player => play(player, "wait"))
+    expect 1 <= dancers.count(player => trace_everyone(player).contains("YOU (as ")) <= 10
+  })
+}
+
 test "the game goes on when the disk is full" {
   with_server(() => {
     set_disk_fault(:full)

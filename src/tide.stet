@@ -1,5 +1,5 @@
 // One tide: a beach, and the secret of who is behind each figure.
-import random
+import random { Rng }
 import ./actions { Action }
 import ./beach { Beach }
 import ./ebb { Borrowing, Ebb, Truth, Unmasked }
@@ -10,6 +10,9 @@ import ./sand { Stretches }
 import ./view { View }
 
 pub const beats_per_tide = 80
+
+// Otherwise one person with many connections could replace all recorded play at once.
+const max_recordings_per_tide = 10
 
 const people_per_stretch = 5
 pub const max_people = people_per_stretch * sand.max_stretches
@@ -30,6 +33,7 @@ pub unique type Tide {
   memory: Memory,
   minds: List<Mind>,  // for each figure
   seats: List<Size>,  // each person's figure
+  sieve: Rng,         // picks the visits that are recorded
   // by each figure, in the latest beat
   pub readonly tried: ProofOnly<List<Action>> = proof_only([]),
 }
@@ -78,7 +82,7 @@ fn draw_lots(people: Size, figures: Size, secrets: u64) -> List<Size> {
   seats
 }
 
-// Stream 0 is for the lots.
+// Stream 0 is for the lots, and -1 for the sieve.
 fn new_mimic(secrets: u64, figure: Size) -> Mimic { Mimic(random.stream(secrets, figure + 1)) }
 
 // The figures are named and placed first. Then people draw lots for them, and copies get the rest.
@@ -108,7 +112,7 @@ pub fn Tide.new(people: Headcount, number: Int, take memory: Memory, luck: Luck)
     minds[figure] = :person(seat, Recorder(View(beach, figure)), new_mimic(luck.secrets, figure))
   }
 
-  Tide { beach, memory, minds, seats }
+  Tide { beach, memory, minds, seats, sieve: random.stream(luck.secrets, -1) }
 }
 
 // What each person sees.
@@ -215,7 +219,7 @@ spec fn is_true_of(truth: Truth, mind: Mind, memory: Memory) -> Bool {
 }
 
 // This is the only way to learn who was who, and it uses the tide up. It also returns the people's
-// recordings. Copies aren't recorded.
+// recordings, which are drawn by lot if there are too many. Copies aren't recorded.
 pub fn Tide.ebb(take self, number: Int) -> (Ebb, List<Recording>) {
   // **Secrecy.** No code can ask before the last beat.
   proved require @beats_left == 0
@@ -238,18 +242,23 @@ pub fn Tide.ebb(take self, number: Int) -> (Ebb, List<Recording>) {
       and @beach.are_names_of(figure.partners, @beach.workmates(index))
   }
 
-  var figures = List<Unmasked>(), recordings = List<Recording>()
+  // **Recordings.** A tide adds 10 at most.
+  claim result.1.size <= 10
+
+  visits = @seats.filter_map(
+    figure => @minds[figure].recording(:visit(number, @beach.figures[figure].name))
+  )
+  recordings = @sieve.sample(visits, max_recordings_per_tide)
+
+  var figures = List<Unmasked>()
   for index, figure in @beach.figures {
-    recording = @minds[index].recording(:visit(number, figure.name))
     figures.push(Unmasked {
       name: figure.name,
       truth: @minds[index].truth(@memory),
       stacked: figure.stacked,
       partners: @beach.past_partners(index),
-      was_recorded: recording is not none,
+      was_recorded: recordings.any(kept => kept.origin == :visit(number, figure.name)),
     })
-
-    if recording is some(kept) { recordings.push(kept) }
   }
 
   (Ebb { tide: number, figures }, recordings)

@@ -1,5 +1,5 @@
-// Fills the built server with players over real sockets. Their first tide fills the sea's memory,
-// so the second is the most work that a tide can be. The test runner sets PROGRAM and PORT.
+// Fills the built server with players over real sockets. slow/full_sea.stet does the same when the
+// sea's memory is full too. The test runner sets PROGRAM and PORT.
 import exec
 import net
 import settings
@@ -40,7 +40,9 @@ fn best_in(transcript: Str) -> Text {
   standing.cut('.').0.replace("YOU", name_in(transcript))
 }
 
-fn main() {
+fn main() { play_two_tides() }
+
+pub fn play_two_tides() {
   program = Env.get("PROGRAM") else panic("PROGRAM isn't set")
   port = settings.port("PORT") else panic("PORT isn't set")
   command = exec.any_program(program, ["--listen", "127.0.0.1:{port}", "--beat", "100ms"])
