@@ -1,3 +1,4 @@
+import ./actions { Gesture }
 import ./beach { Figure }
 import ./memory { Fragment }
 import ./situation { Situation }
@@ -49,6 +50,46 @@ test "on a new beach, copies comb, build, gesture and work together" {
 
   for action in actions.all { expect counts.has(action) }
   expect (counts.get(:stack) else 0) >= 60 and feats >= 4
+}
+
+// Lists what each copy is seen to do on so many new beaches, each with one person who stands still.
+fn copies_on_new_beaches(count: Int) -> List<List<Action>> {
+  memory = seeded()
+  var rng = random.new(1), copies = List<List<Action>>()
+  for _ in 0..count {
+    var tide = Tide(1, 1, memory, Luck { scenery: rng.next(), secrets: rng.next() })
+    var witnessed = List.filled(8, List<Action>())
+    while tide.beats_left > 0 {
+      tide.advance([:rest])
+      for index, figure in tide.beach.figures { witnessed[index].push(figure.did) }
+    }
+
+    _ = witnessed.remove(tide.seats[0])
+    copies.append(witnessed)
+  }
+
+  copies
+}
+
+// Lists each run of this many gestures in a row.
+fn gesture_runs(done: [Action], length: Size) -> List<List<Action>> {
+  List
+    .filled_by(done.size - length + 1, beat => copy done[beat..beat + length])
+    .filter(run => run.all(action => action is :gesture(_)))
+}
+
+test "on a new beach, making gestures in a row doesn't mark a person" {
+  set_time_limit(180s)
+  copies = copies_on_new_beaches(100)
+  pairs = copies.map(done => gesture_runs(done, 2))
+  expect pairs.count(made => made.any(pair => pair[0] == pair[1])) >= 70
+  expect pairs.count(made => made.any(pair => pair[0] != pair[1])) >= 70
+  for gesture in Gesture.all {
+    expect pairs.any(made => made.has([:gesture(gesture), :gesture(gesture)]))
+  }
+
+  expect copies.any(done => not gesture_runs(done, 3).is_empty())
+  expect copies.sum(done => gesture_runs(done, 1).size) <= 700 * 80 / 5
 }
 
 test "the ebb traces all that each copy was seen to do" {
