@@ -144,3 +144,14 @@ test "the seeded examples show every action" {
     expect fragments.count(fragment => fragment.action == action) >= 10
   }
 }
+
+test "the seeded examples show each gesture straight after each" {
+  (first, second) = (each(Gesture.all), each(Gesture.all))
+  expect recordings().any(
+    recording => recording.fragments.any(
+      fragment => fragment.situation.latest == :gesture(first)
+        and fragment.situation.latest_age == 0
+        and fragment.action == :gesture(second)
+    )
+  )
+}

@@ -84,8 +84,12 @@ test "on a new beach, making gestures in a row doesn't mark a person" {
   pairs = copies.map(done => gesture_runs(done, 2))
   expect pairs.count(made => made.any(pair => pair[0] == pair[1])) >= 70
   expect pairs.count(made => made.any(pair => pair[0] != pair[1])) >= 70
-  for gesture in Gesture.all {
-    expect pairs.any(made => made.has([:gesture(gesture), :gesture(gesture)]))
+
+  // Whichever two a person makes, alike or not, some copy makes them too.
+  for first in Gesture.all {
+    for second in Gesture.all {
+      expect pairs.any(made => made.has([:gesture(first), :gesture(second)]))
+    }
   }
 
   expect copies.any(done => not gesture_runs(done, 3).is_empty())
