@@ -32,6 +32,7 @@
 - I can carry three shells. When two figures want the same thing in a beat, the earlier name in the alphabet gets it.
 - An action that's refused uses up the beat and ends my plan. To others it looks like standing still, and it's recorded that way. A copy can be refused too, and its trace shows what it tried.
 - There's no fixed limit on a copy's pause, since a person could prove themselves by outwaiting it. Where no recorded wait qualifies, it does something else that was recorded.
+- With only the seeded examples, at least a tenth of the copies repeat a gesture in a tide, and at least a tenth follow one straight away with another. Gestures fill no more than a fifth of the copies' beats.
 - A refused action counts as a beat of a copy's pause, as it does of a visitor's. A copy avoids what would be refused even if it were alone, but may try a thing that two others hold.
 - `lift` and `crown` go by the holds as they are at my turn, so one taken earlier in the same beat counts. Those who have just finished a task hold nothing. Among several things that would do, I take the one that's fewest steps away, then the northernmost, then the westernmost.
 - While I hold a boulder or a capstone, I can gesture, but can't take or stack shells.

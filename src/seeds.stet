@@ -69,10 +69,19 @@ fn Actor.act(edit self, seen: View, edit rng: Rng) -> Action {
     }
 
     @plan = @character.decide(@recorder.situation, seen, edit rng)
+    while @plan.last() is some(:gesture(last)) and rng.chance(0.3) {
+      @plan.push(:gesture(follow_up(last, edit rng)))
+    }
+
     @pause = rng.between(1, @character.slowness)
   }
 
   @plan.remove(0)
+}
+
+// People type "wave 2" and "bow nod", which would mark them if no recording had the like.
+fn follow_up(last: Gesture, edit rng: Rng) -> Gesture {
+  if rng.chance(0.25) { last } else { Gesture.all[rng.below(Gesture.all.size)] }
 }
 
 fn Character.decide(self, now: Situation, seen: View, edit rng: Rng) -> List<Action> {
