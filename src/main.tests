@@ -453,9 +453,9 @@ test "where leads two players back to each other, in this tide only" {
     wait(9s)
     lines = [("ann", "where\n"), ("bob", "where {ann}\n")]
     told = simulate(only: [], () => tasks.map(lines, ((player, line)) => send(player, line)))
-    expect told[0].contains("\nLook for {bob} 2 north 6 west.\n")
-    expect told[1].contains("\nLook for {ann} 3 east.\n")
-    expect told.all(text => text.count("Look for") == 1)
+    expect told[0].contains("\nYou last saw {bob} 2 north 6 west.\n")
+    expect told[1].contains("\nYou last saw {ann} 3 east.\n")
+    expect told.all(text => text.count("You last saw") == 1 and not text.contains("Look for"))
 
     _ = receive_until("ann", "The next tide")
     expect send("ann", "where\nwhere {bob}\n") == on_the_dunes

@@ -413,7 +413,7 @@ test "every ebb agrees with a model on the scores and the standing" (
 
 // ## Finding someone again
 
-// Ann and Bob, who are people, on a staged beach. Any other figure stands still.
+// Ann and Bob, who are people, on a staged beach. Any other figure is a copy.
 type Stroll { shore: Shore, beach: Beach, ids: Map<Text, VisitorId> }
 
 fn Stroll.new(rows: [Str]) -> Stroll {
@@ -434,12 +434,12 @@ fn Stroll.reply(edit self, name: Text, line: Str) -> Text {
   @sent_to(name).trim_end()
 }
 
-// Returns what Ann and Bob are each sent in these beats.
-fn Stroll.pass(edit self, beats: Int) -> List<Text> {
+// Returns what Ann and Bob are each sent in these beats, in which any copy does as `copies` says.
+fn Stroll.pass(edit self, beats: Int, copies: Action = :rest) -> List<Text> {
   var tx = Tx.for_test()
   for _ in 0..beats {
     var attempts = @shore.take_choices(@ids.values()).map(choice => choice else :rest)
-    attempts.grow_to(@beach.figures.size, :rest)
+    attempts.grow_to(@beach.figures.size, copies)
     @beach.advance(attempts)
     @shore.show(edit tx, @ids.values(), @views(), beats_per_tide - @beach.beat)
   }
@@ -464,9 +464,11 @@ test "where counts from where I stand, and my plan goes on" {
   _ = stroll.reply("Ann", "e 4 s")
   _ = stroll.pass(1)
   expect stroll.reply("Ann", "where bob") == "Look for Bob 1 north 3 west."
-  expect not stroll.pass(3)[0].contains("@ you")
+  expect not stroll.pass(1)[0].contains("@ you")
+  expect stroll.reply("Ann", "where bob") == "You last saw Bob 1 north 4 west."
+  expect not stroll.pass(2)[0].contains("@ you")
   expect stroll.pass(1)[0].contains("@ you")
-  expect stroll.reply("Ann", "where bob") == "Look for Bob 2 north 6 west."
+  expect stroll.reply("Ann", "where bob") == "You last saw Bob 2 north 6 west."
 }
 
 test "where doesn't follow anyone into the mist" {
@@ -475,13 +477,28 @@ test "where doesn't follow anyone into the mist" {
   _ = stroll.reply("Bob", "e 4 s 2")
   _ = stroll.pass(6)
   question = each("where bob", "where")
-  expect stroll.reply("Ann", question) == "Look for Bob 3 east."
+  expect stroll.reply("Ann", question) == "You last saw Bob 3 east."
 
   _ = stroll.reply("Ann", "e 4")
   _ = stroll.pass(3)
-  expect stroll.reply("Ann", question) == "Look for Bob right here."
+  expect stroll.reply("Ann", question) == "You last saw Bob right here."
   expect stroll.pass(1)[0].contains("B Bob, 2 south 3 east\n")
   expect stroll.reply("Ann", question) == "Look for Bob 2 south 3 east."
+}
+
+test "where says that someone was last seen, until they're in sight again, person or copy" {
+  (name, rows) = each<(Text, List<Str>)>(("Bob", ["A..B"]), ("Vera", ["A..V", "B"]))
+  var stroll = Stroll(rows)
+  _ = stroll.reply("Ann", "pledge {name}")
+  if name == "Bob" { _ = stroll.reply("Bob", "e 4") }
+  _ = stroll.pass(4, copies: :step(:east))
+  expect stroll.reply("Ann", "where") == "You last saw {name} 3 east."
+
+  _ = stroll.reply("Ann", "e 4")
+  _ = stroll.pass(3)
+  expect stroll.reply("Ann", "where") == "You last saw {name} right here."
+  _ = stroll.pass(1)
+  expect stroll.reply("Ann", "where") == "Look for {name} 3 east."
 }
 
 test "where counts the step that loses someone, but not one that's refused" {
@@ -489,7 +506,7 @@ test "where counts the step that loses someone, but not one that's refused" {
   _ = stroll.reply("Ann", "w 2")
   _ = stroll.reply("Bob", "s")
   expect stroll.pass(2)[0].contains("Bob is lost in the mist.\nThe sand ends there.\n")
-  expect stroll.reply("Ann", "where bob") == "Look for Bob 4 east."
+  expect stroll.reply("Ann", "where bob") == "You last saw Bob 4 east."
 }
 
 test "where alone asks about the figure that I'm pledged to" {
