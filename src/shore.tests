@@ -547,8 +547,11 @@ test "where agrees with each line beside the map, and asking changes nothing" (
       for other in ["Ann", "Bob", "Vera"] {
         answer = asking.reply(name, "where {other}")
         picture = asking.reply(name, "look")
-        caption = picture.cut_text("{other.first_bytes(1)} {other}, ").1 else continue
-        expect answer == "Look for {other} {caption.cut('\n').0.cut(',').0}."
+        if picture.cut_text("{other.first_bytes(1)} {other}, ").1 is some(caption) {
+          expect answer == "Look for {other} {caption.cut('\n').0.cut(',').0}."
+        } else if other != name {
+          expect answer.starts_with("You last saw {other} ")
+        }
       }
     }
 

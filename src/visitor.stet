@@ -166,6 +166,10 @@ fn Outing.pledge(edit self, typed: Str) -> Text {
 }
 
 fn Outing.locate(self, typed: Text?) -> Text {
+  // **Where.** It says "Look for" just when the figure is in the view that the map is drawn from.
+  spec asked = if typed is some(start) { @met.find(start) } else { @ballot.pledged }
+  claim result.starts_with("Look for") == @seen.others.any(other => asked == other.name)
+
   name = match typed {
     some(start) => @met.find(start) else return not_met
     none => @ballot.pledged else return not_pledged
