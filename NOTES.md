@@ -1,7 +1,7 @@
 # Notes
 
 ## Open questions
-- Should `where` follow a figure that moves while it's out of my sight? The ticket doesn't say, and none of its cases has one that does. That would break rule 3, and tell people what no copy can know, so `where` points to where I last saw the figure.
+None.
 
 ## Rules that must always hold
 1. Everything a copy does, even standing still, is something that was done at a recorded moment, and the ebb can name that moment.
@@ -17,7 +17,7 @@
 11. A pledge pays both of us or neither, and everyone's ebb agrees on each person's score.
 12. Giving every other figure the same guess never earns more than 0 for guesses.
 13. Nothing I'm sent before the ebb depends on anyone else's guesses or pledge.
-14. `where` never disagrees with a figure's line beside the map that `look` would draw.
+14. `where` never disagrees with a figure's line beside the map that `look` would draw, and says "Look for" exactly when there is one.
 15. Apart from its reply, asking `where` changes nothing for me or for anyone else.
 16. No tide adds more than 10 recordings.
 
@@ -43,7 +43,7 @@
 - The standing lists up to three people, met or not, by this tide's score, and equal scores by name. I'm sorted by my name, and shown as YOU. My place is one more than the number who scored more.
 - A gesture's line names the source that the copy used most for it, and the first used among equals. If any are my own visits, it chooses among those alone. It counts the other sources, and each recording is one source.
 - I can only guess about, pledge myself to, or ask `where` about figures that I've seen in this tide. `trace` covers everyone in the last tide that I played.
-- `where` counts from where I stand to the spot where I last saw the figure. Its words are the same whether or not they're in sight. If I go back and they've gone, it still points to that spot, even if that's "right here", until I see them again.
+- `where` counts from where I stand to the spot where I last saw the figure. It never follows anyone into the mist. If I go back and they've gone, it still points to that spot, as in "You last saw Bob right here.", until I see them again.
 - A visit is recorded up to its last action, and only if it had at least eight. Copies are never recorded. If more than 10 visits qualify in a tide, each has the same chance of being kept, and nothing else changes for the players of the others.
 - The sea keeps the latest 200 visits, and all of the seeded examples. Saved data that has more than 10 from one tide keeps them until they're the oldest. A recording has a tide's number and name, and nothing else about the player.
 - A tide's recordings are saved at its ebb. They're forgotten if it's cut off by a shutdown or a fault, or if they can't be saved, which is logged.

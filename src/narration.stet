@@ -66,7 +66,14 @@ fn caption(seen: View, other: Sighting) -> Text {
   "{other.name.first_bytes(1)} {other.name}, {place}{holding}"
 }
 
-pub fn directions(name: Str, offset: Offset) -> Text { "Look for {name} {bearing(offset)}." }
+// `offset` is where the figure was last seen, which it may have left if it's out of sight.
+pub fn directions(seen: View, name: Str, offset: Offset) -> Text {
+  if seen.others.any(other => other.name == name) {
+    "Look for {name} {bearing(offset)}."
+  } else {
+    "You last saw {name} {bearing(offset)}."
+  }
+}
 
 fn bearing(offset: Offset) -> Text {
   var parts = List<Text>()

@@ -175,7 +175,7 @@ fn Outing.locate(self, typed: Text?) -> Text {
     none => @ballot.pledged else return not_pledged
   }
 
-  narration.directions(name, @met.last_seen[name])
+  narration.directions(@seen, name, @met.last_seen[name])
 }
 
 fn Outing.acquaintances(self) -> Text {

@@ -64,7 +64,8 @@ pub fn play_two_tides() {
   for index in 0..players {
     if name_in(first[index]) == name_in(second[index]) { panic("a player kept their name") }
     if best_in(second[index]) != best_in(second[0]) { panic("two ebbs disagree on the standing") }
-    if second[index].count("Look for ") != second[index].count("You pledge yourself to ") {
+    directions = second[index].count("Look for ") + second[index].count("You last saw ")
+    if directions != second[index].count("You pledge yourself to ") {
       panic("where and pledge disagree on who has been met")
     }
   }
