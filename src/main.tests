@@ -2,8 +2,8 @@
 import sim
 import tasks
 import server/scenarios {
-  checkpoint, close, kill, power_loss, send_sigterm, set_disk_fault, start, wait, write_bytes,
-  write_bytes_until,
+  checkpoint, close, DiskFault, kill, power_loss, send_sigterm, set_disk_fault, start, wait,
+  write_bytes, write_bytes_until,
 }
 import ./memory { Fragment, Recording }
 import ./situation { Situation }
@@ -116,12 +116,16 @@ test "a newcomer waits for the next tide, which renames everyone" {
 // In a small crowd, names would seldom come up again even by chance.
 const crowd: List<Text> = List.filled_by(40, index => "player {index}")
 
+fn await_new_names(previous: Set<Text>) -> Set<Text> {
+  names = Set.of(tasks.map(crowd, player => await_name(player)))
+  expect names.size == crowd.size and not names.has_any(previous)
+  names
+}
+
 fn expect_new_names(after_each_flood: fn()) {
   var previous = Set<Text>()
   for _ in 0..3 {
-    names = Set.of(tasks.map(crowd, player => await_name(player)))
-    expect names.size == crowd.size and not names.has_any(previous)
-    previous = names
+    previous = await_new_names(previous)
     after_each_flood()
   }
 }
@@ -133,20 +137,68 @@ test "nobody in a crowd gets a name from the tide before" {
 
 type Stop = shutdown | crash | power_cut
 
+fn restart(stop: Stop) {
+  match stop {
+    :shutdown => send_sigterm()
+    :crash => kill()
+    :power_cut => power_loss()
+  }
+
+  for player in crowd { close(player) }
+  start([])
+}
+
 test "nobody gets a name from the tide before a restart, however and whenever it stopped" {
   set_time_limit(120s)
   (stop, delay) = (each(Stop.all), each(0s, 40s, 85s))
   with_server(() => expect_new_names(() => {
     wait(delay)
-    match stop {
-      :shutdown => send_sigterm()
-      :crash => kill()
-      :power_cut => power_loss()
+    restart(stop)
+  }))
+}
+
+test "nobody gets a name from a tide that couldn't be saved, after a restart" {
+  set_time_limit(120s)
+  (unsaved, restarts) = each((1, 1), (2, 1), (3, 1), (1, 2))
+  with_server(() => {
+    var previous = await_new_names(Set())
+    set_disk_fault(:full)
+    for _ in 0..unsaved {
+      since = checkpoint()
+      previous = await_new_names(previous)
+      expect (checkpoint().at - since.at - 100_000).abs() <= 1  // A sleep can be 1 ms late.
     }
 
-    for player in crowd { close(player) }
+    set_disk_fault(:ok)
+    for _ in 0..restarts { restart(:shutdown) }
+    _ = await_new_names(previous)
+  })
+}
+
+test "a new server holds back its first tide until it can save, whoever is there" {
+  set_time_limit(120s)
+  (fault, has_company) = (each<DiskFault>(:full, :error), each(false, true))
+  scenarios.run(main, settings: settings_for(1500ms), () => {
+    for _ in 1..=5 { _ = await_name("cat") }
+    kill()
+    if fault is :full { set_disk_fault(fault) }  // The store won't open while syncs fail.
     start([])
-  }))
+    set_disk_fault(fault)
+
+    started = checkpoint()
+    _ = receive("ann")
+    if has_company { _ = receive("bob") }
+    for beat in [10, 30] {
+      since = checkpoint()
+      expect receive_until("ann", "\n") == "The next tide is due in 30 seconds.\n"
+      expect (checkpoint().at - started.at) / 1500 == beat
+      expect since.was_logged("tide 6 is held back")
+    }
+
+    set_disk_fault(:ok)
+    expect receive_until("ann", "Your name").starts_with("\nTIDE 6 comes in.")
+    expect (checkpoint().at - started.at) / 1500 == 50
+  })
 }
 
 // No real play makes this recording. Comparing anything with it overflows, so every tide panics on
