@@ -116,9 +116,9 @@ test "a newcomer waits for the next tide, which renames everyone" {
 // In a small crowd, names would seldom come up again even by chance.
 const crowd: List<Text> = List.filled_by(40, index => "player {index}")
 
-fn await_new_names(previous: Set<Text>) -> Set<Text> {
-  names = Set.of(tasks.map(crowd, player => await_name(player)))
-  expect names.size == crowd.size and not names.has_any(previous)
+fn await_new_names(previous: Set<Text>, players: [Text] = crowd) -> Set<Text> {
+  names = Set.of(tasks.map(players, player => await_name(player)))
+  expect names.size == players.size and not names.has_any(previous)
   names
 }
 
@@ -137,15 +137,18 @@ test "nobody in a crowd gets a name from the tide before" {
 
 type Stop = shutdown | crash | power_cut
 
-fn restart(stop: Stop) {
+fn connect(players: [Text]) { _ = tasks.map(players, player => receive(player)) }
+
+fn restart(stop: Stop, players: [Text] = crowd) {
   match stop {
     :shutdown => send_sigterm()
     :crash => kill()
     :power_cut => power_loss()
   }
 
-  for player in crowd { close(player) }
+  for player in players { close(player) }
   start([])
+  connect(players)
 }
 
 test "nobody gets a name from the tide before a restart, however and whenever it stopped" {
@@ -172,6 +175,48 @@ test "nobody gets a name from a tide that couldn't be saved, after a restart" {
     set_disk_fault(:ok)
     for _ in 0..restarts { restart(:shutdown) }
     _ = await_new_names(previous)
+  })
+}
+
+table DiskState | fault: DiskFault {
+  working       | :ok
+  full          | :full
+  failing_syncs | :error
+}
+
+// What happens before a tide is due. A server may be stopped before it has had a tide.
+data Upset { stop: Stop?, disk: DiskState }
+type Upsets = List<Upset> where it.size <= 6
+
+test "whichever saves fail and whenever it restarts, no tide has a name from the one before" (
+  upsets: Upsets,
+) {
+  set_time_limit(120s)
+  players = crowd[..15]
+  with_server(() => {
+    connect(players)
+    var previous = Set<Text>(), is_new = true, may_have_saved = false
+    for upset in upsets + [Upset { stop: :crash, disk: :working }] {
+      if upset.stop is some(stop) {
+        set_disk_fault(:ok)
+        restart(stop, players)
+        is_new = true
+
+        // A number whose sync failed may be on the disk, and then it was a tide that had nobody.
+        if may_have_saved { previous = Set() }
+      }
+
+      set_disk_fault(upset.disk.fault, optional: true)
+
+      if is_new and upset.disk is not :working {
+        expect receive_until(players[0], "\n") == "The next tide is due in 20 seconds.\n"
+        may_have_saved = may_have_saved or upset.disk is :failing_syncs
+      } else {
+        previous = await_new_names(previous, players)
+        is_new = false
+        may_have_saved = false
+      }
+    }
   })
 }
 
