@@ -8,7 +8,7 @@ None.
 2. Nobody, person or copy, moves more than one step in a beat, or leaves the sand.
 3. Nobody, person or copy, sees or reacts to anything more than three paces away.
 4. Nothing I'm sent before the ebb depends on which of the others are copies. The scenery and the lots have seeds that are drawn separately.
-5. At each tide I get a new name, which nobody else has, and nobody had in the tide before.
+5. At each tide I get a new name, which nobody else has, and nobody had in the tide before, whichever saves failed and whenever the server was restarted. A tide whose number was saved counts as a tide, even if it was cut off before anyone heard of it.
 6. A task for two takes two, and only pays if my partner was a person.
 7. The ebb tells the truth about who was who.
 8. A copy never waits for longer than the visitor that it borrows from had. Its Nth `wait` in a row comes from a moment that was at least the Nth in a row in that recording.
@@ -24,7 +24,7 @@ None.
 ## Other rules
 - The beach has one stretch, with eight figures, for every five people or fewer. Copies make up the rest, so the crowd's size never tells me that I'm alone. The beach's width may give the headcount to within five.
 - A newcomer has no figure until the next tide, since one that appeared in mid-tide could only be a person.
-- Tides keep one timetable, since one that came sooner to an empty beach would tell me that I'm alone. The first comes 10 beats after the server starts, and each later one 20 beats after an ebb. Every tide is numbered and runs its full length, even if nobody is on it.
+- Tides keep one timetable, since one that came sooner to an empty beach would tell me that I'm alone. The first comes 10 beats after the server starts, unless it's held back, and each later one 20 beats after an ebb. Every tide is numbered and runs its full length, even if nobody is on it.
 - Beats fall at fixed times. If the server is too busy for one, the game pauses until the next.
 - If I leave in mid-tide, for any reason, my figure stands where it was until the ebb, and my guesses and pledge stand as they were. I still count as a person in the odds, the ebb's lines and the standing, with the score that I'd have been told. Those on the dunes count in none of them.
 - A tide that's called off scores nothing, and its guesses and pledges are forgotten.
@@ -48,7 +48,8 @@ None.
 - The sea keeps the latest 200 visits, and all of the seeded examples. Saved data that has more than 10 from one tide keeps them until they're the oldest. A recording has a tide's number and name, and nothing else about the player.
 - A tide's recordings are saved at its ebb. They're forgotten if it's cut off by a shutdown or a fault, or if they can't be saved, which is logged.
 - The game waits for each save, so a hung disk pauses it for everyone.
-- Odd and even tides have different names, so one may come back after two tides. A tide's number is saved as it comes in. If that fails and the server restarts, the number and its names may be used again.
+- A name may come back after two tides. Each time that the server starts and plays, it changes to the other half of the names, so they can show that it was restarted.
+- A server's first tide only comes in once its number is saved. Each time that fails, it's logged, everyone is told when the next tide is due, and it's tried again 20 beats later with the same number, whoever is there. A later tide's number is saved as it comes in, and the tide goes on if that fails.
 - One person may connect many times, and each connection counts as a person.
 - My total score, and the ebb's knowing which visits were mine (my latest 200 that were recorded), last as long as my connection.
 - A line that isn't a command is forgiven. The connection ends after a line of over 1,024 bytes, 15 minutes without typing (or 200 beats, if that's longer), 128 KB of unread output, or a minute in which my client takes none of the output that's waiting.

@@ -10,6 +10,7 @@ pub const max_recordings = 200
 
 pub type Archive {
   pub readonly last_tide: Int = 0,
+  pub readonly last_season: Int = 0,  // names.batch_for says what this is for
   recordings: store.Table<(Int, Int), Recording> = store.Table(),  // by tide, oldest first
 }
 
@@ -38,6 +39,21 @@ fn Archive.add(edit self, tide: Int, recordings: [Recording]) {
 
   excess = max(@recordings.size() - max_recordings, 0)
   for key in @recordings.all().limit(excess).keys() { @recordings.remove(key) }
+}
+
+// Saves a season with the number of its first tide. Returns false if that tide has to be held back.
+pub fn begin_season(season: Int, tide: Int) -> Bool {
+  claim if result { saved_state.Database.change returned _ }
+
+  database.change(rules.no_caller(), (archive, _) => {
+    archive.last_season = season
+    archive.last_tide = tide
+  }) catch e {
+    Log.line("tide {tide} is held back, since it may not have been saved: {e}")
+    return false
+  }
+
+  true
 }
 
 // The game goes on if this fails, with the recordings that it already had.

@@ -3,7 +3,7 @@
 import random
 import ./actions { Action, Refusal, Task }
 import ./ground { Ground, is_in_reach, needed_for }
-import ./names
+import ./names { Batch }
 import ./sand { Spot, Stretches }
 
 pub const max_shells = 3
@@ -201,16 +201,16 @@ spec fn has_company(index: Int, site: Spot, figures: [Figure]) -> Bool {
   any other, figure in figures { other != index and figure.grip?.site == site }
 }
 
-pub fn Beach.new(stretches: Stretches, tide: Int, seed: u64) -> Beach {
+pub fn Beach.new(stretches: Stretches, batch: Batch, seed: u64) -> Beach {
   claim result.figures.size == stretches * 8 and result.feats.is_empty()
   claim every figure in result.figures {
     figure.grip is none and figure.shells == 0 and figure.stacked == 0
   }
 
-  claim every figure in result.figures { names.is_for_tide(figure.name, tide) }
+  claim every figure in result.figures { names.is_in_batch(figure.name, batch) }
 
   var rng = random.new(seed), figures = List<Figure>()
-  dealt = names.deal(stretches, tide, edit rng)
+  dealt = names.deal(stretches, batch, edit rng)
   for placed, name in dealt {
     invariant figures.size == placed
       and every index in 0..placed { figures[index].name == dealt[index] }
@@ -221,11 +221,16 @@ pub fn Beach.new(stretches: Stretches, tide: Int, seed: u64) -> Beach {
   Beach.arranged(Ground(stretches, rng.next()), figures)
 }
 
-// **Names.** Nobody has a name from the tide before.
-pub proof fn names_are_new(tide: Int, stretches: (Stretches, Stretches), seeds: (u64, u64)) {
-  require tide < Int.max_value()
-  claim if Beach(stretches.0, tide, seeds.0) returns earlier
-      and Beach(stretches.1, tide + 1, seeds.1) returns later {
+// **Names.** Nobody has a name from the tide before, or from any tide of the season before.
+pub proof fn names_are_new(
+  season: (Int, Int),
+  tide: (Int, Int),
+  stretches: (Stretches, Stretches),
+  seeds: (u64, u64),
+) {
+  require (season.1 == season.0 and tide.1 == tide.0 + 1) or season.1 == season.0 + 1
+  claim if Beach(stretches.0, names.batch_for(season.0, tide.0), seeds.0) returns earlier
+      and Beach(stretches.1, names.batch_for(season.1, tide.1), seeds.1) returns later {
     every before in earlier.figures {
       every after in later.figures { after.name != before.name }
     }

@@ -18,6 +18,7 @@ import ./visitor { Visitor }
 claim never uses Visitor.tell except [
   Shore.arrive,
   Shore.obey,
+  Shore.hold_back,
   Shore.flood,
   Shore.show,
   Shore.ebb,

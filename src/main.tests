@@ -164,12 +164,12 @@ test "nobody gets a name from a tide that couldn't be saved, after a restart" {
   set_time_limit(120s)
   (unsaved, restarts) = each((1, 1), (2, 1), (3, 1), (1, 2))
   with_server(() => {
+    started = checkpoint()
     var previous = await_new_names(Set())
     set_disk_fault(:full)
-    for _ in 0..unsaved {
-      since = checkpoint()
+    for later in 1..=unsaved {
       previous = await_new_names(previous)
-      expect (checkpoint().at - since.at - 100_000).abs() <= 1  // A sleep can be 1 ms late.
+      expect (checkpoint().at - started.at) / 1000 == 10 + 100 * later
     }
 
     set_disk_fault(:ok)
@@ -321,11 +321,12 @@ test "a newcomer can't tell from the wait whether anyone else is there" {
 
 // In a scene, the disk is the only work that takes time. On the slower one, saving outlasts a beat.
 test "work doesn't delay later beats, unless it makes the sea miss a whole one" {
-  (disk_delay, cycle) = each((100ms, 100s), (300ms, 101s))
+  (disk_delay, cycle) = each((100ms, 100s), (900ms, 100s), (1100ms, 101s))
   with_server(() => {
+    _ = await_name("ann")  // The first tide only comes in after its save, so time the second.
+    set_disk_fault(:slow(disk_delay))
     _ = await_name("ann")
     since = checkpoint()
-    set_disk_fault(:slow(disk_delay))
     _ = await_name("ann")
     expect (checkpoint().at - since.at - cycle.ms()).abs() <= 1  // A sleep can be 1 ms late.
   })
@@ -405,20 +406,22 @@ test "every dancer is in the standing, but at most 10 are credited with a copy's
 
 test "the game goes on when the disk is full" {
   with_server(() => {
+    _ = play("ann", "wait")
     set_disk_fault(:full)
     _ = play("ann", greetings)
     set_disk_fault(:ok)
     _ = play("ann", greetings)
-    expect not trace_everyone("ann").contains("tide 1)")
+    expect not trace_everyone("ann").contains("tide 2)")
 
     power_loss()
     start([])
-    expect receive_until("bob", "Your name").contains("TIDE 3 comes in")
+    expect receive_until("bob", "Your name").contains("TIDE 4 comes in")
   })
 }
 
 test "the game goes on when syncs fail, and saves again once they work" {
   with_server(() => {
+    _ = play("ann", "wait")
     set_disk_fault(:error)
     _ = play("ann", greetings)
     set_disk_fault(:ok)
@@ -426,7 +429,7 @@ test "the game goes on when syncs fail, and saves again once they work" {
 
     power_loss()
     start([])
-    expect receive_until("bob", "Your name").contains("TIDE 3 comes in")
+    expect receive_until("bob", "Your name").contains("TIDE 4 comes in")
   })
 }
 

@@ -3,6 +3,7 @@
 import shared_state
 import tasks
 import ./archive { Archive, database }
+import ./names
 import ./shore { Party, Shared, Shore }
 import ./tide { Luck, Tide }
 
@@ -17,26 +18,56 @@ fn Pulse.wait_for_beat(self) -> Bool {
 }
 
 pub fn run(beat: Duration) {
+  // **Names.** No tide is played until its season has been saved, or a restart could use that
+  // season's names again.
+  claim before play_tide(played, _, _, _) { archive.begin_season(played, _) returned true }
+
   pulse = Pulse { started: Clock.monotonic(), beat }
+  season = database.state().last_season + 1
   var number = database.state().last_tide
-  while pulse.wait_for_beat() {
-    party = shared_state.change(Shared, (state, _) => state.count_down()) else continue
-    number += 1
-    has_ebbed = tasks.isolated(() => play_tide(number, party, pulse)) catch why {
-      Log.line("tide {number} was stopped: {why}")
-      shared_state.change(Shared, (state, tx) => state.call_off(edit tx, party))
-      continue
+  if not wait_for_first_tide(season, number + 1, pulse) { return }
+
+  loop {
+    if shared_state.change(Shared, (state, _) => state.count_down()) is some(party) {
+      number += 1
+      is_running = tasks.isolated(() => play_tide(season, number, party, pulse)) catch why {
+        Log.line("tide {number} was stopped: {why}")
+        shared_state.change(Shared, (state, tx) => state.call_off(edit tx, party))
+        true
+      }
+
+      if not is_running { return }
     }
 
-    if not has_ebbed { return }
+    if not pulse.wait_for_beat() { return }
   }
 }
 
+// Waits for a beat on which the first tide is due and can be saved. The caller counts that beat, so
+// that anyone who comes during the save is in the party. Returns false if the server is shutting
+// down.
+fn wait_for_first_tide(season: Int, number: Int, pulse: Pulse) -> Bool {
+  while pulse.wait_for_beat() {
+    if shared_state.read(Shared, state => state.beats_to_flood) > 1 {
+      _ = shared_state.change(Shared, (state, _) => state.count_down())
+    } else if archive.begin_season(season, number) {
+      return true
+    } else {
+      shared_state.change(Shared, (state, tx) => state.hold_back(edit tx))
+    }
+  }
+
+  false
+}
+
 // Returns false if the server is shutting down.
-fn play_tide(number: Int, party: Party, pulse: Pulse) -> Bool {
+fn play_tide(season: Int, number: Int, party: Party, pulse: Pulse) -> Bool {
   // **Seats.** The tide and the shore always deal with the same party, and views and choices pass
   // between them unchanged.
-  claim before Tide.new(people, named_for, _, _) { people == party.size and named_for == number }
+  claim before Tide.new(people, batch, _, _) {
+    people == party.size and batch == names.batch_for(season, number)
+  }
+
   claim before Shore.flood(_, _, announced, seated, views) {
     announced == number and seated == party and last Tide.views returned latest and latest == views
   }
@@ -71,11 +102,11 @@ fn play_tide(number: Int, party: Party, pulse: Pulse) -> Bool {
   }
 
   luck = Luck { scenery: new_seed(), secrets: new_seed() }
-  var tide = Tide(party.size, number, database.state().memory(), luck)
+  var tide = Tide(party.size, names.batch_for(season, number), database.state().memory(), luck)
   first_views = tide.views()
   shared_state.change(Shared, (state, tx) => state.flood(edit tx, number, party, first_views))
 
-  // A restart mustn't use this number again, since the names go by it.
+  // This keeps a restart from using the number again, even if the tide is cut off.
   archive.save(number, [])
 
   // This goes on even if everyone leaves, or those who are waiting would know that they had.

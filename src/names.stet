@@ -8,12 +8,18 @@ const beginnings: List<Text> = [
   "Mar", "Ner", "Or", "Pel", "Quil", "Ros", "Sel", "Tam", "Ul", "Ver", "Win", "Yar",
 ]
 
-// Every other one is for even tides, and either half is enough for the largest crowd. They're all
-// one length, so that no name is the start of another.
+// A tide's names all come from one batch.
+pub type Batch = Int where 0 <= it < 4
+
+// The first 30 take turns for batches 0 and 1, and the rest for 2 and 3. Any batch is enough for
+// the largest crowd. They're all one length, so that no name is the start of another.
 const endings: List<Text> = [
   "ada", "ain", "ana", "ard", "ary", "ash", "ava", "eda", "ell", "ena",
   "ent", "ess", "eth", "ian", "ick", "ida", "ika", "ina", "ion", "ira",
   "ith", "ock", "old", "oma", "ona", "ora", "ott", "ula", "und", "wen",
+  "ace", "ade", "ala", "ald", "ama", "and", "ant", "ara", "arn", "ath",
+  "ela", "eld", "end", "eon", "era", "ern", "ett", "eva", "ice", "ila",
+  "ima", "ine", "ita", "iva", "ola", "ond", "osa", "ova", "una", "ura",
 ]
 
 pub spec fn are_distinct(names: [Text]) -> Bool {
@@ -22,16 +28,20 @@ pub spec fn are_distinct(names: [Text]) -> Bool {
   }
 }
 
-// Odd and even tides share no names. So a tide needn't know those of the one before, which a fault
-// or a restart could lose.
-pub fn is_for_tide(name: Str, tide: Int) -> Bool {
-  endings.find(name.last_bytes(3)) is some(place) and place % 2 == tide.floor_mod(2)
+// A season is the tides that a server plays before it stops. They take turns with two batches, and
+// the next season has the other two. So a tide needn't know the names or even the number of the one
+// before, which a failed save and a restart could lose. Data from before there were seasons counts
+// as season 0, whose batches have all the names that were dealt then.
+pub fn batch_for(season: Int, tide: Int) -> Batch { 2 * season.floor_mod(2) + tide.floor_mod(2) }
+
+pub fn is_in_batch(name: Str, batch: Batch) -> Bool {
+  endings.find(name.last_bytes(3)) is some(place) and 2 * (place / 30) + place % 2 == batch
 }
 
 // Names a crowd, in alphabetical order.
-pub fn deal(stretches: Stretches, tide: Int, edit rng: Rng) -> List<Text> {
+pub fn deal(stretches: Stretches, batch: Batch, edit rng: Rng) -> List<Text> {
   claim result.size == stretches * 8 and are_distinct(result)
-  claim every name in result { is_for_tide(name, tide) }
+  claim every name in result { is_in_batch(name, batch) }
 
   var taken = Set<Text>(), dealt = List<Text>()
   order = rng.sample(beginnings, beginnings.size)
@@ -39,7 +49,7 @@ pub fn deal(stretches: Stretches, tide: Int, edit rng: Rng) -> List<Text> {
     beginning = order[index % order.size]
     free = endings
       .map(ending => beginning + ending)
-      .filter(name => is_for_tide(name, tide) and not taken.has(name))
+      .filter(name => is_in_batch(name, batch) and not taken.has(name))
     name = rng.choice(free) else panic("there are enough names for a tide")
     taken.add(name)
     dealt.push(name)
@@ -59,12 +69,21 @@ expect find("al", ["Alada", "Alock"]) is none
 
 test "every name is new, even in the largest crowds" (seed: u64) {
   var rng = random.new(seed), previous = List<Text>()
+  season = each(0, 1)
   for tide, stretches in [1, sand.max_stretches, sand.max_stretches, 1] {
-    names = deal(stretches, tide, edit rng)
+    names = deal(stretches, batch_for(season, tide), edit rng)
     expect Set.of(names).size == stretches * 8
     expect Set.of(names).intersection(Set.of(previous)).is_empty()
     previous = names
   }
+}
+
+test "the largest crowd has no name from any tide of the season before" (seed: u64) {
+  var rng = random.new(seed)
+  season = each(0, 1)
+  earlier = deal(sand.max_stretches, batch_for(season, each(2, 3)), edit rng)
+  later = deal(sand.max_stretches, batch_for(season + 1, 2), edit rng)
+  expect not Set.of(later).has_any(Set.of(earlier))
 }
 
 test "in a small crowd, everyone has their own initial" (seed: u64) {

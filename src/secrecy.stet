@@ -7,6 +7,7 @@
 import shared_state { Tx }
 import ./ebb { Ebb }
 import ./memory { Memory }
+import ./names { Batch }
 import ./shore { Party, Shore, VisitorId }
 import ./tide { Headcount, Luck, Tide }
 import ./view { View }
@@ -81,13 +82,13 @@ pub fn my_tide_comes_at_the_same_beat(edit a: World, edit b: World) -> Bool fail
 // The beach is the same for 1 to 5 people, for 6 to 10, and so on.
 pub proof fn the_beach_is_the_same(
   people: (Headcount, Headcount),
-  number: Int,
+  batch: Batch,
   memory: (Memory, Memory),
   luck: (Luck, Luck),
 ) {
   require (people.0 - 1) / 5 == (people.1 - 1) / 5 and luck.0.scenery == luck.1.scenery
-  claim if Tide(people.0, number, memory.0, luck.0) returns a
-      and Tide(people.1, number, memory.1, luck.1) returns b {
+  claim if Tide(people.0, batch, memory.0, luck.0) returns a
+      and Tide(people.1, batch, memory.1, luck.1) returns b {
     identical(a.beach, b.beach) and a.beats_left == b.beats_left
   }
 }
@@ -138,7 +139,7 @@ fn Game.play_beat(edit self, edit tx: Tx) {
 
 // ## A tide that I wait out
 
-pub type Stage = low_water | flood(number: Int) | beat(beats_left: Int) | ebb | call_off
+pub type Stage = low_water | hold_back | flood(number: Int) | beat(beats_left: Int) | ebb | call_off
 
 // All that's hidden from someone on the dunes.
 pub data Unseen { party: Party, views: List<View>, revealed: Frozen<Ebb> }
@@ -163,6 +164,7 @@ pub fn the_wait_is_the_same(
 fn pass(edit shore: Shore, edit tx: Tx, stage: Stage, unseen: Unseen) {
   match stage {
     :low_water => _ = shore.count_down()
+    :hold_back => shore.hold_back(edit tx)
     :flood(number) => shore.flood(edit tx, number, unseen.party, unseen.views)
     :beat(beats_left) => {
       _ = shore.take_choices(unseen.party)

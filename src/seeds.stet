@@ -37,7 +37,7 @@ type Actor { character: Character, recorder: Recorder, plan: List<Action> = [], 
 
 fn rehearse(rehearsal: Int) -> List<Recording> {
   var rng = random.new(rehearsal)
-  var beach = Beach(1, rehearsal, rng.next()), cast = List<Actor>()
+  var beach = Beach(1, 0, rng.next()), cast = List<Actor>()
   for figure, character in Character.all {
     cast.push(Actor {
       character,

@@ -127,6 +127,13 @@ pub fn Shore.count_down(edit self) -> Party? {
   if @beats_to_flood > 0 { none } else { @visitors.keys() }
 }
 
+// Puts off a tide that's due, until after another low water.
+pub fn Shore.hold_back(edit self, edit tx: Tx) {
+  claim has_begun_low_water(old self, self, [])
+
+  @begin_low_water(edit tx)
+}
+
 pub fn Shore.flood(edit self, edit tx: Tx, number: Int, party: Party, views: [View]) {
   claim was_announced(old self, self, party, :flood(number, views))
   claim sees_by_seat(self, party, views)

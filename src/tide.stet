@@ -5,6 +5,7 @@ import ./beach { Beach }
 import ./ebb { Borrowing, Ebb, Truth, Unmasked }
 import ./memory { Memory, Origin, Recording, Trace }
 import ./mimic { Mimic }
+import ./names { Batch }
 import ./recorder { Recorder }
 import ./sand { Stretches }
 import ./view { View }
@@ -86,9 +87,9 @@ fn draw_lots(people: Size, figures: Size, secrets: u64) -> List<Size> {
 fn new_mimic(secrets: u64, figure: Size) -> Mimic { Mimic(random.stream(secrets, figure + 1)) }
 
 // The figures are named and placed first. Then people draw lots for them, and copies get the rest.
-pub fn Tide.new(people: Headcount, number: Int, take memory: Memory, luck: Luck) -> Tide {
+pub fn Tide.new(people: Headcount, batch: Batch, take memory: Memory, luck: Luck) -> Tide {
   // **Secrecy.** The names, the places and the size of the crowd don't depend on who is who.
-  claim identical(result.beach, Beach(stretches_for(people), number, luck.scenery))
+  claim identical(result.beach, Beach(stretches_for(people), batch, luck.scenery))
 
   // Nor do the lots depend on the scenery.
   claim result.people() == draw_lots(people, result.beach.figures.size, luck.secrets)
@@ -104,7 +105,7 @@ pub fn Tide.new(people: Headcount, number: Int, take memory: Memory, luck: Luck)
     if mind is :mimic(mimic) { identical(mimic, new_mimic(luck.secrets, figure)) }
   }
 
-  beach = Beach(stretches_for(people), number, luck.scenery)
+  beach = Beach(stretches_for(people), batch, luck.scenery)
   var minds =
     List.filled_by(beach.figures.size, figure => Mind.mimic(new_mimic(luck.secrets, figure)))
   seats = draw_lots(people, beach.figures.size, luck.secrets)

@@ -136,7 +136,7 @@ test "each person's recording has their own deeds under their own name, and no c
 // Plays a tide in which each person nods this many times. Returns the seats that were recorded.
 fn recorded_seats(deeds: [Int], luck: Luck) -> List<Int> {
   var tide = Tide(deeds.size, 1, memory_of_only(:rest), luck)
-  names = tide.views().map(seen => seen.me.name)
+  seated = tide.views().map(seen => seen.me.name)
   for beat in 0..beats_per_tide {
     tide.advance(deeds.map(count => if beat < count { Action.gesture(:nod) } else { Action.rest }))
   }
@@ -145,7 +145,7 @@ fn recorded_seats(deeds: [Int], luck: Luck) -> List<Int> {
   recorded = revealed.figures.filter(figure => figure.was_recorded).map(figure => figure.name)
   expect recordings.size == recorded.size
   expect recorded.all(name => recordings.any(kept => kept.origin == :visit(1, name)))
-  recorded.map(name => names.find(name) else panic("a copy was recorded")).sorted()
+  recorded.map(name => seated.find(name) else panic("a copy was recorded")).sorted()
 }
 
 test "those who did too little take none of the 10 places" (luck: Luck) {

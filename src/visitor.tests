@@ -108,7 +108,8 @@ test "where doesn't let on that someone I haven't met is on the beach" {
 // recording, if there is one, and all that the ebb and its traces say.
 fn Visitor.play(edit self, number: Int, plan: Str, lent: Recording) -> (Recording?, Text) {
   memory = Memory { recordings: [lent] }
-  var current = Tide(1, number, memory, Luck { scenery: u64(number), secrets: 1 })
+  var current =
+    Tide(1, names.batch_for(1, number), memory, Luck { scenery: u64(number), secrets: 1 })
   @flood(number, current.views()[0])
   @obey(plan)
   while current.beats_left > 0 { current.advance([@take_choice()]) }
