@@ -40,9 +40,10 @@ fn best_in(transcript: Str) -> Text {
   standing.cut('.').0.replace("YOU", name_in(transcript))
 }
 
-fn main() { play_two_tides() }
+fn main() { play(earlier_tides: 0) }
 
-pub fn play_two_tides() {
+// Checks two tides, after this many others.
+pub fn play(earlier_tides: Int) {
   program = Env.get("PROGRAM") else panic("PROGRAM isn't set")
   port = settings.port("PORT") else panic("PORT isn't set")
   command = exec.any_program(program, ["--listen", "127.0.0.1:{port}", "--beat", "100ms"])
@@ -58,6 +59,10 @@ pub fn play_two_tides() {
   }
 
   _ = read_until(net.connect("127.0.0.1", port), "The beach is full")
+
+  for _ in 0..earlier_tides {
+    _ = tasks.map_index(players, index => play_tide(clients[index]))
+  }
 
   first = tasks.map_index(players, index => play_tide(clients[index]))
   second = tasks.map_index(players, index => play_tide(clients[index]))
