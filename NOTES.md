@@ -1,8 +1,5 @@
 # Notes
 
-## Open questions
-- Should a server that can't open its data wait, as one that can't save does? The store opens when writes fail, but not when syncs do. The server then exits with 1, before it listens.
-
 ## Rules that must always hold
 1. Everything a copy does, even standing still, is something that was done at a recorded moment, and the ebb can name that moment.
 2. Nobody, person or copy, moves more than one step in a beat, or leaves the sand.
