@@ -2,25 +2,16 @@ import random
 import system { FakeDisk }
 import ./actions { Action }
 import ./memory { Origin, Trace }
-import ./recorder { Recorder }
-import ./staging { memory_of_only, stage }
+import ./staging { memory_of_only, record_ann }
 import ./tide { Luck, Tide }
-import ./view { View }
 
 with Fs, Disk, FileInfo, FileControl = FakeDisk.new()
 
 // Ann waves eight times, waits at beats 9 to 58, and bows.
 fn visit_with_a_long_pause() -> Recording {
-  var beach = stage(["A"])
-  var recorder = Recorder(View(beach, 0))
   plan =
     List.filled(8, Action.gesture(:wave)) + List.filled(50, Action.rest) + [Action.gesture(:bow)]
-  for action in plan {
-    beach.advance([action])
-    recorder.note(View(beach, 0))
-  }
-
-  recorder.finish(:visit(1, "Ann")) else panic("it wasn't recorded")
+  record_ann(plan) else panic("it wasn't recorded")
 }
 
 fn expect_fifty_waits(memory: Memory) {

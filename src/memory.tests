@@ -1,19 +1,9 @@
 import ./sand { Offset }
+import ./staging { memory_of, recording_of }
 
 const greeted = Situation { company: Offset { east: 1, south: 0 }, cue: :wave }
 const by_a_shell = Situation { shell: Offset { east: 1, south: 0 } }
 const anything: List<Action> = [:rest, :gather, :stack, :gesture(:bow)]
-
-fn recording(origin: Origin, moments: [(Situation, Action)]) -> Recording {
-  Recording {
-    origin,
-    fragments: moments.map(((situation, action)) => Fragment { situation, action }),
-  }
-}
-
-fn memory_of(moments: [(Situation, Action)]) -> Memory {
-  Memory { recordings: [recording(:visit(1, "Ann"), moments)] }
-}
 
 test "a similar moment is recalled before a different one" (seed: u64) {
   var rng = random.new(seed)
@@ -41,7 +31,7 @@ test "a copy stays with a recording until something else happens" (seed: u64) {
 test "real play is usually preferred to a seeded example" {
   var rng = random.new(1), real = 0
   origins: List<Origin> = [:seeded(1, "the Builder"), :visit(1, "Ann")]
-  memory = Memory { recordings: origins.map(origin => recording(origin, [(greeted, :rest)])) }
+  memory = Memory { recordings: origins.map(origin => recording_of([(greeted, :rest)], origin)) }
   for _ in 0..100 {
     real += memory.recall(greeted, none, 0, anything, edit rng).recording
   }
@@ -65,7 +55,7 @@ test "a copy's Nth wait in a row is from a moment that was at least the Nth" {
 
 test "a pause doesn't run on from one recording into the next" (seed: u64) {
   var rng = random.new(seed)
-  visit = recording(:visit(1, "Ann"), [(greeted, :rest), (by_a_shell, :gather), (greeted, :rest)])
+  visit = recording_of([(greeted, :rest), (by_a_shell, :gather), (greeted, :rest)])
   memory = Memory { recordings: [visit, visit] }
   expect memory.recall(greeted, none, 1, [:rest], edit rng).beat == 1
 }

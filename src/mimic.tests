@@ -1,10 +1,9 @@
 // How convincing a copy is on a new beach. Ann is a person, and Bob is a copy.
 import ./beach { Beach, Figure }
 import ./ground { Ground, Thing }
-import ./memory { Fragment, Recording }
 import ./narration { news, picture }
 import ./sand { Offset, Spot }
-import ./staging { longest_pause, longest_pause_in, moved, seeded, stage }
+import ./staging { longest_pause, longest_pause_in, memory_of, moved, seeded, stage }
 
 const trials = 100
 
@@ -75,12 +74,9 @@ test "a copy that holds a boulder alone waits no longer than any seeded example 
 test "a copy doesn't go round the same few waits" {
   // Eve was alone when she paused, as the copy is, and in company when she did anything.
   in_company = Situation { company: Offset { east: 1, south: 0 }, cue: :wave }
-  fragments = [Action.gesture(:wave), :rest, :rest, :rest, :step(:east)].map(action => Fragment {
-    situation: if action is :rest { Situation {} } else { in_company },
-    action,
-  })
-
-  memory = Memory { recordings: [Recording { origin: :visit(1, "Eve"), fragments }] }
+  done: List<Action> = [:gesture(:wave), :rest, :rest, :rest, :step(:east)]
+  memory =
+    memory_of(done.map(action => (if action is :rest { Situation {} } else { in_company }, action)))
   for beat, action in left_alone(stage(["A"]), memory, 1) {
     expect (action is :rest) == (beat % 4 != 3)
   }
@@ -97,9 +93,7 @@ test "a copy with no room for its shells doesn't stand there trying to stack the
 }
 
 test "a refusal doesn't let a copy begin its pause again" (seed: u64) {
-  fragments =
-    [Action.rest, :step(:north)].map(action => Fragment { situation: Situation {}, action })
-  memory = Memory { recordings: [Recording { origin: :visit(1, "Eve"), fragments }] }
+  memory = memory_of([(Situation {}, :rest), (Situation {}, :step(:north))])
   var beach = stage(["A"]), ann = Mimic(random.new(seed))
   for expected in [Action.rest, :step(:north), :step(:north)] {
     expect ann.choose(View(beach, 0), memory) == expected

@@ -1,12 +1,16 @@
-// Helpers that set up a beach for a test.
+// Helpers that tests share, for setting up beaches and recordings.
 import ./actions { Action }
 import ./beach { Beach, Figure }
 import ./ground { Ground, Thing }
-import ./memory { Fragment, Memory, Recording }
+import ./memory { Fragment, Memory, Origin, Recording }
+import ./recorder { Recorder }
 import ./sand { Offset, Spot, Stretches }
 import ./seeds
 import ./situation { Situation }
 import ./tide { beats_per_tide }
+import ./view { View }
+
+// ## Beaches
 
 const cast: List<Text> = ["Ann", "Bob", "Cat", "Vera"]
 
@@ -49,17 +53,46 @@ pub fn moved(beach: Beach, east: Int, stretches: Stretches) -> Beach {
   Beach.arranged(Ground.calm(things, stretches), figures)
 }
 
-pub fn seeded() -> Memory { Memory { recordings: seeds.recordings() } }
+// ## Recordings
 
-// One visit, of a whole tide. A shorter one wouldn't let a copy wait for that long.
-pub fn memory_of_only(action: Action) -> Memory {
-  fragments = List.filled(beats_per_tide, Fragment { situation: Situation {}, action })
-  Memory { recordings: [Recording { origin: :visit(1, "Eve"), fragments }] }
+// Records Ann as she tries these things in the north-west corner. If there's something for Bob to
+// do, he stands beside her and does it on every beat.
+pub fn record_ann(attempts: [Action], bob: Action? = none) -> Recording? {
+  var beach = stage([if bob is none { "A" } else { "AB" }])
+  var recorder = Recorder(View(beach, 0))
+  for hers in attempts {
+    beach.advance([some(hers), bob].filter_map(action => action))
+    recorder.note(View(beach, 0))
+  }
+
+  recorder.finish(:visit(1, "Ann"))
 }
+
+pub fn recording_of(
+  moments: [(Situation, Action)],
+  origin: Origin = :visit(1, "Eve"),
+) -> Recording {
+  fragments = moments.map(((situation, action)) => Fragment { situation, action })
+  Recording { origin, fragments }
+}
+
+// A sea that remembers just one visit.
+pub fn memory_of(moments: [(Situation, Action)]) -> Memory {
+  Memory { recordings: [recording_of(moments)] }
+}
+
+// The visit lasts a whole tide. A shorter one wouldn't let a copy wait for that long.
+pub fn memory_of_only(action: Action) -> Memory {
+  memory_of(List.filled(beats_per_tide, (Situation {}, action)))
+}
+
+pub fn seeded() -> Memory { Memory { recordings: seeds.recordings() } }
 
 pub fn actions_in(recording: Recording) -> List<Action> {
   recording.fragments.map(fragment => fragment.action)
 }
+
+// ## Pauses
 
 // How many waits in a row these actions end with.
 pub fn final_pause(done: [Action]) -> Int {

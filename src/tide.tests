@@ -1,8 +1,7 @@
 import ./actions { Gesture }
 import ./beach { Figure }
-import ./memory { Fragment }
 import ./situation { Situation }
-import ./staging { actions_in, final_pause, memory_of_only, seeded }
+import ./staging { actions_in, final_pause, memory_of_only, recording_of, seeded }
 
 test "a new beach looks the same, whoever is on it" (scenery: u64, secrets: u64) {
   alone = Tide(1, 1, seeded(), Luck { scenery, secrets: 0 })
@@ -126,8 +125,7 @@ test "each person's recording has their own deeds under their own name, and no c
   names = tide.views().map(seen => seen.me.name)
   while tide.beats_left > 0 { tide.advance([:gesture(:wave), none, :gesture(:bow)]) }
 
-  deeds =
-    Map.of(tide.ebb(7).1, kept => (kept.origin, kept.fragments.map(fragment => fragment.action)))
+  deeds = Map.of(tide.ebb(7).1, kept => (kept.origin, actions_in(kept)))
   expect deeds.size == 2
   expect deeds.get(:visit(7, names[0])) == List.filled(80, Action.gesture(:wave))
   expect deeds.get(:visit(7, names[2])) == List.filled(80, Action.gesture(:bow))
@@ -190,12 +188,11 @@ fn visit_with(habits: Habits, number: Int) -> Recording {
   var done: List<Action> = [:gesture(:nod)]
   for (pause, action) in habits { done += List.filled(pause, Action.rest) + [action] }
 
-  fragments = List.filled_by(done.size, beat => Fragment {
-    situation: Situation { latest_age: min(final_pause(done[..beat]), situation.a_while) },
-    action: done[beat],
+  moments = List.filled_by(done.size, beat => {
+    (Situation { latest_age: min(final_pause(done[..beat]), situation.a_while) }, done[beat])
   })
 
-  Recording { origin: :visit(number, "Eve"), fragments }
+  recording_of(moments, :visit(number, "Eve"))
 }
 
 test "whatever was recorded, no copy waits on once it has stood still for as long as its lender" (
