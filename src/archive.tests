@@ -2,7 +2,7 @@ import random
 import system { FakeDisk }
 import ./actions { Action }
 import ./memory { Origin, Trace }
-import ./staging { memory_of_only, record_ann }
+import ./staging { memory_of_only, play_out, record_ann }
 import ./tide { Luck, Tide }
 
 with Fs, Disk, FileInfo, FileControl = FakeDisk.new()
@@ -62,7 +62,7 @@ test "a tide of 200 dancers adds 10 recordings, and only the oldest make way for
     expect earlier.size == had
 
     var crowded = Tide(200, 2, memory_of_only(:rest), Luck { scenery: 1, secrets: 2 })
-    while crowded.beats_left > 0 { crowded.advance(List.filled(200, Action.gesture(:dance))) }
+    _ = play_out(edit crowded, _ => List.filled(200, Action.gesture(:dance)))
     save(2, crowded.ebb(2).1)
     database.close()
   }

@@ -1,4 +1,4 @@
-// Helpers that tests share, for setting up beaches and recordings.
+// Helpers that tests share, for setting up beaches, tides and recordings.
 import ./actions { Action }
 import ./beach { Beach, Figure }
 import ./ground { Ground, Thing }
@@ -7,7 +7,7 @@ import ./recorder { Recorder }
 import ./sand { Offset, Spot, Stretches }
 import ./seeds
 import ./situation { Situation }
-import ./tide { beats_per_tide }
+import ./tide { beats_per_tide, Tide }
 import ./view { View }
 
 // ## Beaches
@@ -52,6 +52,23 @@ pub fn moved(beach: Beach, east: Int, stretches: Stretches) -> Beach {
   figures = beach.figures.map(figure => Figure { ..figure, at: figure.at.plus(shift) })
   Beach.arranged(Ground.calm(things, stretches), figures)
 }
+
+// ## Tides
+
+// Plays a new tide to its end. Before each beat, `choose` gets the beat's number, from 0, and
+// returns each seat's choice. The result has a track for each figure: how it was after each beat.
+pub fn play_out(edit tide: Tide, choose: fn(Size) -> List<Action?>) -> List<List<Figure>> {
+  var tracks = List.filled(tide.beach.figures.size, List<Figure>())
+  while tide.beats_left > 0 {
+    tide.advance(choose(tide.beach.beat))
+    for index, figure in tide.beach.figures { tracks[index].push(figure) }
+  }
+
+  tracks
+}
+
+// What a figure was seen to do.
+pub fn deeds_on(track: [Figure]) -> List<Action> { track.map(figure => figure.did) }
 
 // ## Recordings
 

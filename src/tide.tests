@@ -1,7 +1,8 @@
 import ./actions { Gesture }
-import ./beach { Figure }
 import ./situation { Situation }
-import ./staging { actions_in, final_pause, memory_of_only, recording_of, seeded }
+import ./staging {
+  actions_in, deeds_on, final_pause, memory_of_only, play_out, recording_of, seeded,
+}
 
 test "a new beach looks the same, whoever is on it" (scenery: u64, secrets: u64) {
   alone = Tide(1, 1, seeded(), Luck { scenery, secrets: 0 })
@@ -29,9 +30,9 @@ test "there are always copies, whatever the headcount" {
 
 test "a sea that has only seen dancing makes copies that only dance" {
   var tide = Tide(1, 1, memory_of_only(:gesture(:dance)), Luck { scenery: 1, secrets: 2 })
-  while tide.beats_left > 0 {
-    tide.advance([none])
-    expect tide.beach.figures.count(figure => figure.did == :gesture(:dance)) == 7
+  tracks = play_out(edit tide, _ => [none])
+  for beat in 0..beats_per_tide {
+    expect tracks.count(track => track[beat].did == :gesture(:dance)) == 7
   }
 }
 
@@ -39,11 +40,7 @@ test "on a new beach, copies comb, build, gesture and work together" {
   var counts = Map<Action, Int>(), feats = 0
   for seed in 0..4 {
     var tide = Tide(1, 1, seeded(), Luck { scenery: u64(seed + 100), secrets: 7 })
-    while tide.beats_left > 0 {
-      tide.advance([none])
-      for figure in tide.beach.figures { counts.increment(figure.did) }
-    }
-
+    for action in play_out(edit tide, _ => [none]).flat_map(deeds_on) { counts.increment(action) }
     feats += tide.beach.feats.size
   }
 
@@ -57,12 +54,7 @@ fn copies_on_new_beaches(count: Int) -> List<List<Action>> {
   var rng = random.new(1), copies = List<List<Action>>()
   for _ in 0..count {
     var tide = Tide(1, 1, memory, Luck { scenery: rng.next(), secrets: rng.next() })
-    var witnessed = List.filled(8, List<Action>())
-    while tide.beats_left > 0 {
-      tide.advance([:rest])
-      for index, figure in tide.beach.figures { witnessed[index].push(figure.did) }
-    }
-
+    var witnessed = play_out(edit tide, _ => [:rest]).map(deeds_on)
     _ = witnessed.remove(tide.seats[0])
     copies.append(witnessed)
   }
@@ -99,11 +91,7 @@ test "the ebb traces all that each copy was seen to do" {
   memory = seeded()
   var tide = Tide(2, 1, memory, Luck { scenery: each(1, 2, 3), secrets: 4 })
   people = tide.views().map(seen => seen.me.name)
-  var history = List<List<Figure>>()
-  while tide.beats_left > 0 {
-    tide.advance([:gesture(:wave), none])
-    history.push(tide.beach.figures)
-  }
+  tracks = play_out(edit tide, _ => [:gesture(:wave), none])
 
   for index, figure in tide.ebb(1).0.figures {
     expect (figure.truth is :person) == people.has(figure.name)
@@ -112,7 +100,7 @@ test "the ebb traces all that each copy was seen to do" {
     for beat, loan in borrowings {
       sources = memory.recordings.filter(recording => recording.origin == loan.origin)
       expect sources.size == 1
-      witnessed = history[beat][index]
+      witnessed = tracks[index][beat]
       was_refused = witnessed.refusal is not none
       expect witnessed.did
         == if was_refused { :rest } else { sources[0].fragments[loan.beat].action }
@@ -123,7 +111,7 @@ test "the ebb traces all that each copy was seen to do" {
 test "each person's recording has their own deeds under their own name, and no copy has one" {
   var tide = Tide(3, 1, seeded(), Luck { scenery: 1, secrets: each(1, 2, 3) })
   names = tide.views().map(seen => seen.me.name)
-  while tide.beats_left > 0 { tide.advance([:gesture(:wave), none, :gesture(:bow)]) }
+  _ = play_out(edit tide, _ => [:gesture(:wave), none, :gesture(:bow)])
 
   deeds = Map.of(tide.ebb(7).1, kept => (kept.origin, actions_in(kept)))
   expect deeds.size == 2
@@ -135,9 +123,11 @@ test "each person's recording has their own deeds under their own name, and no c
 fn recorded_seats(deeds: [Int], luck: Luck) -> List<Int> {
   var tide = Tide(deeds.size, 1, memory_of_only(:rest), luck)
   seated = tide.views().map(seen => seen.me.name)
-  for beat in 0..beats_per_tide {
-    tide.advance(deeds.map(count => if beat < count { Action.gesture(:nod) } else { Action.rest }))
-  }
+  _ = play_out(edit tide, beat => deeds.map(count => if beat < count {
+    :gesture(:nod)
+  } else {
+    :rest
+  }))
 
   (revealed, recordings) = tide.ebb(1)
   recorded = revealed.figures.filter(figure => figure.was_recorded).map(figure => figure.name)
@@ -200,11 +190,8 @@ test "whatever was recorded, no copy waits on once it has stood still for as lon
   luck: Luck,
 ) {
   recordings = List.filled_by(visits.size, number => visit_with(visits[number], number))
-  var tide = Tide(0, 1, Memory { recordings }, luck), witnessed = List.filled(8, List<Action>())
-  while tide.beats_left > 0 {
-    tide.advance([])
-    for index, figure in tide.beach.figures { witnessed[index].push(figure.did) }
-  }
+  var tide = Tide(0, 1, Memory { recordings }, luck)
+  witnessed = play_out(edit tide, _ => []).map(deeds_on)
 
   for index, figure in tide.ebb(1).0.figures {
     :mimic(borrowings) = figure.truth else panic("nobody played")

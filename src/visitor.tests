@@ -1,5 +1,5 @@
 import ./memory { Memory, Recording }
-import ./staging { huddle, memory_of_only, stage }
+import ./staging { huddle, memory_of_only, play_out, stage }
 import ./tide { Luck, Tide }
 
 fn on_beach(rows: [Str]) -> Visitor {
@@ -112,7 +112,7 @@ fn Visitor.play(edit self, number: Int, plan: Str, lent: Recording) -> (Recordin
     Tide(1, names.batch_for(1, number), memory, Luck { scenery: u64(number), secrets: 1 })
   @flood(number, current.views()[0])
   @obey(plan)
-  while current.beats_left > 0 { current.advance([@take_choice()]) }
+  _ = play_out(edit current, _ => [@take_choice()])
 
   (revealed, recordings) = current.ebb(number)
   @ebb(Frozen.of(revealed), Poll {}, Standing(revealed, Poll {}))
