@@ -2,94 +2,216 @@ import random { Rng }
 import ./beach { Beach }
 import ./ebb { Unmasked }
 import ./memory { Memory }
+import ./names
 import ./sand { Spot }
-import ./staging { huddle, memory_of_only, seeded, stage }
+import ./staging { cast, huddle, memory_of_only, seeded, stage }
 import ./tide { Luck, Tide }
+
+// A shore, for which a test plays the parts of the connections and the moon. Visitors go by names
+// that the test gives them. It can host a real Tide, or a staged beach, on which each visitor plays
+// the figure that has their name and the other figures are copies.
+pub type Rig {
+  shore: Shore = Shore { beat: 1s },
+  ids: Map<Text, VisitorId> = Map(),
+  seated: List<Text> = [],
+
+  beach: Beach = huddle([]),     // the staged one
+  figures: List<Unmasked> = [],  // for its ebb. A test may credit them with shells or tasks.
+}
+
+// Starts a tide on a staged beach, on which the first few of the cast are people.
+pub fn Rig.new(beach: Beach, people: Size) -> Rig {
+  var rig = Rig {}
+  seated = cast[..people].reversed()  // The seats aren't in the order of the figures.
+  for name in seated { rig.arrive(name) }
+  rig.flood_staged(beach, seated)
+  _ = rig.sent_to_party()
+  rig
+}
+
+// ## The rig's connections
+
+pub fn Rig.arrive(edit self, name: Text) { @ids[name] = @shore.arrive() }
+
+pub fn Rig.leave(edit self, name: Text) { @shore.leave(@ids[name]) }
+
+pub fn Rig.is_here(self, name: Text) -> Bool { @shore.visitors.has(@ids[name]) }
+
+pub fn Rig.obey(edit self, name: Text, lines: [Text]) {
+  for line in lines { @shore.obey(@ids[name], line) }
+}
+
+// Empties a visitor's outbox.
+pub fn Rig.sent_to(edit self, name: Text) -> Text {
+  outbox = @shore.take_outbox(@ids[name])
+  expect not outbox.is_last
+  outbox.text
+}
+
+pub fn Rig.reply(edit self, name: Text, line: Text) -> Text {
+  @obey(name, [line])
+  @sent_to(name).trim_end()
+}
+
+fn Rig.sent_to_party(edit self) -> Map<Text, Text> {
+  here = @seated.filter(name => @is_here(name))
+  Map.of(here, name => (name, @sent_to(name)))
+}
+
+// ## The rig's tides
+
+fn Rig.party(self) -> Party { @seated.map(name => @ids[name]) }
+
+pub fn Rig.flood(edit self, number: Int, seated: [Text], views: [View]) {
+  var tx = Tx.for_test()
+  @seated = seated
+  @shore.flood(edit tx, number, @party(), views)
+}
+
+fn Rig.show(edit self, views: [View], beats_left: Int) {
+  var tx = Tx.for_test()
+  @shore.show(edit tx, @party(), views, beats_left)
+}
+
+// Plays all the beats of a real tide.
+pub fn Rig.host(edit self, edit current: Tide, before_beat: fn(edit Rig, Tide)) {
+  while current.beats_left > 0 {
+    before_beat(edit self, current)
+    current.advance(@shore.take_choices(@party()))
+    @show(current.views(), current.beats_left)
+  }
+}
+
+// Returns what the ebb tells each of the party who is still here.
+pub fn Rig.ebb(edit self, revealed: Ebb) -> Map<Text, Text> {
+  var tx = Tx.for_test()
+  _ = @sent_to_party()
+  @shore.ebb(edit tx, @party(), Frozen.of(revealed))
+  expect @shore.left_behind.is_empty()
+  @sent_to_party()
+}
+
+pub fn Rig.call_off(edit self) {
+  var tx = Tx.for_test()
+  @shore.call_off(edit tx, @party())
+  expect @shore.left_behind.is_empty()
+}
+
+// ## The rig's staged beach
+
+pub fn Rig.flood_staged(edit self, beach: Beach, seated: [Text]) {
+  @beach = beach
+  @figures = beach.figures.map(figure => Unmasked {
+    name: figure.name,
+    truth: if seated.has(figure.name) { :person } else { :mimic([]) },
+  })
+
+  @flood(1, seated, views_of(seated, beach))
+}
+
+fn views_of(names: [Text], beach: Beach) -> List<View> {
+  names.map(name => {
+    index = beach.figures.find_where(figure => figure.name == name) else panic("no such figure")
+    View(beach, index)
+  })
+}
+
+// Returns what each person is sent in these beats, in which any copy does as `copies` says.
+pub fn Rig.pass(edit self, beats: Int, copies: Action = :rest) -> Map<Text, Text> {
+  for _ in 0..beats {
+    choices = @shore.take_choices(@party())
+    attempts = @beach.figures.map(figure => {
+      seat = @seated.find(figure.name) else return copies
+      choices[seat] else :rest
+    })
+
+    @beach.advance(attempts)
+    @show(views_of(@seated, @beach), beats_per_tide - @beach.beat)
+  }
+
+  @sent_to_party()
+}
+
+pub fn Rig.ebb_staged(edit self) -> Map<Text, Text> { @ebb(Ebb { tide: 1, figures: @figures }) }
+
+// ## Secrecy
 
 // What each figure tries on each beat, by its name.
 type Script = Map<Text, List<Action>>
 
-// A shore as I find it. If there's a script, the other people act it out, and others come and go.
-type Game {
-  shore: Shore,
-  me: VisitorId,
-  script: Script?,
+type Session {
   transcript: Text = "",  // all that I was sent, but for the ebbs
   tried: Script = Map(),
-  names: List<Text> = [],
 }
 
-fn play(people: tide.Headcount, seed: Int, memory: Memory, script: Script?) -> Game {
-  var shore = Shore { beat: 1s }, rng = random.new(seed)
-  if script is not none { shore.leave(shore.arrive()) }
-  me = shore.arrive()
-
-  var game = Game { shore, me, script }
-  for number in 1..=2 { game.play_tide(number, people, memory, edit rng) }
-  game
-}
-
-fn Game.play_tide(edit self, number: Int, people: tide.Headcount, memory: Memory, edit rng: Rng) {
-  var tx = Tx.for_test()
-  party: Party = [@me] + List.filled_by(people - 1, _ => @shore.arrive())
-  while @shore.count_down() is none { @shore.obey(@me, "look") }
-
-  var current = Tide(people, number, memory, Luck { scenery: rng.next(), secrets: rng.next() })
-  @names = current.beach.figures.map(figure => figure.name)
-  @shore.flood(edit tx, number, party, current.views())
-  for beat in 0..beats_per_tide {
-    @bustle(beat, party, current.views())
-    @probe(actions.all[rng.below(actions.all.size)])
-    current.advance(@shore.take_choices(party))
-    @shore.show(edit tx, party, current.views(), current.beats_left)
+// I play two tides. If there's a script, the other people act it out, and others come and go.
+fn play(people: tide.Headcount, seed: Int, memory: Memory, script: Script?) -> Session {
+  var rig = Rig {}, rng = random.new(seed), session = Session {}
+  if script is not none {
+    rig.arrive("passer-by")
+    rig.leave("passer-by")
   }
 
-  @probe(:rest)
-  (revealed, _) = current.ebb(number)
-  expect revealed.figures.count(figure => figure.truth is :person) == people
-  for figure in revealed.figures {
-    @tried[figure.name] = match figure.truth {
-      :mimic(borrowings) => borrowings.map(loan => loan.fragment.action)
-      :person => List.filled(beats_per_tide, Action.rest)
+  rig.arrive("me")
+  for number in 1..=2 {
+    others = List.filled_by(people - 1, index => "player {index}")
+    for other in others { rig.arrive(other) }
+    while rig.shore.count_down() is none { rig.obey("me", ["look"]) }
+
+    luck = Luck { scenery: rng.next(), secrets: rng.next() }
+    var current = Tide(people, names.batch_for(1, number), memory, luck)
+    rig.flood(number, ["me"] + others, current.views())
+    rig.host(edit current, (host, now) => {
+      if script is some(parts) { bustle(edit host, now, others, parts) }
+      session.transcript.add(probe(edit host, now, actions.all[rng.below(actions.all.size)]))
+    })
+
+    session.transcript.add(probe(edit rig, current, :rest))
+    (revealed, _) = current.ebb(number)
+    expect revealed.figures.count(figure => figure.truth is :person) == people
+    expect rig.ebb(revealed)["me"].starts_with("\nTHE EBB")
+    for figure in revealed.figures { session.tried[figure.name] = part_of(figure) }
+  }
+
+  session
+}
+
+// Without a script, the other people stand still.
+fn part_of(figure: Unmasked) -> List<Action> {
+  match figure.truth {
+    :mimic(borrowings) => borrowings.map(loan => loan.fragment.action)
+    :person => List.filled(beats_per_tide, Action.rest)
+  }
+}
+
+// I type an action, and then everything that gets a reply. Returns all that I've been sent.
+fn probe(edit rig: Rig, current: Tide, action: Action) -> Text {
+  rig.obey("me", ["stop", action.word(), "look", "who", "where", "hlep", "n 80"])
+  for figure in current.beach.figures {
+    for verb in ["trust", "doubt", "pledge", "where", "trace"] {
+      rig.obey("me", ["{verb} {figure.name}"])
     }
   }
 
-  @shore.ebb(edit tx, party, Frozen.of(revealed))
-  expect @shore.take_outbox(@me).text.starts_with("\nTHE EBB")
+  rig.sent_to("me")
 }
 
-// I type an action, and then everything that gets a reply.
-fn Game.probe(edit self, action: Action) {
-  for line in ["stop", action.word(), "look", "who", "where", "hlep", "n 80"] {
-    @shore.obey(@me, line)
-  }
-
-  for name in @names {
-    for verb in ["trust", "doubt", "pledge", "where", "trace"] { @shore.obey(@me, "{verb} {name}") }
-  }
-
-  outbox = @shore.take_outbox(@me)
-  expect not outbox.is_last
-  @transcript.add(outbox.text)
-}
-
-fn Game.bustle(edit self, beat: Size, party: Party, views: [View]) {
-  script = @script else return
-  onlooker = @shore.arrive()
-  @shore.obey(onlooker, "wave")
-  if beat % 10 != 0 { @shore.leave(onlooker) }
+// `others` have the seats after mine.
+fn bustle(edit rig: Rig, current: Tide, others: [Text], script: Script) {
+  (beat, views) = (current.beach.beat, current.views())
+  rig.arrive("onlooker")
+  rig.obey("onlooker", ["wave"])
+  if beat % 10 != 0 { rig.leave("onlooker") }
 
   // They type a beat at a time, since one refused action would end a longer plan. At some point,
   // each leaves if there's only standing still left to do.
-  for seat in 1..party.size {
-    if not @shore.visitors.has(party[seat]) { continue }
+  for index, other in others {
+    if not rig.is_here(other) { continue }
+    seat = index + 1
     part = script[views[seat].me.name]
-    @shore.obey(party[seat], part[beat].word())
     verb = ["doubt", "trust", "pledge"][(beat + seat) % 3]
-    @shore.obey(party[seat], "{verb} {views[0].me.name}")
-    if beat >= 8 * seat and part[beat..].all(action => action is :rest) {
-      @shore.leave(party[seat])
-    }
+    rig.obey(other, [part[beat].word(), "{verb} {views[0].me.name}"])
+    if beat >= 8 * seat and part[beat..].all(action => action is :rest) { rig.leave(other) }
   }
 }
 
@@ -106,16 +228,16 @@ test "a player is sent the same bytes whether it's copies or people who do the s
   expect quiet.transcript.count("The tide is turning. It ebbs in 15 seconds.") == 2
 }
 
-test "a tide that's called off sends its party back to wait for the next" {
-  var shore = Shore { beat: 1s }, tx = Tx.for_test()
-  ann = shore.arrive()
-  shore.flood(edit tx, 1, [ann], [View(stage(["A"]), 0)])
-  shore.call_off(edit tx, [ann])
-  shore.obey(ann, "look")
-  expect shore.take_outbox(ann).text.ends_with("waiting for the tide.\n")
+// ## Whole tides
 
-  for _ in 1..ebb_beats { expect shore.count_down() is none }
-  expect shore.count_down() is some(party) and party == [ann]
+test "a tide that's called off sends its party back to wait for the next" {
+  var rig = Rig(stage(["A"]), people: 1)
+  rig.call_off()
+  rig.obey("Ann", ["look"])
+  expect rig.sent_to("Ann").ends_with("waiting for the tide.\n")
+
+  for _ in 1..ebb_beats { expect rig.shore.count_down() is none }
+  expect rig.shore.count_down() is some(party) and party == [rig.ids["Ann"]]
 }
 
 fn first_boulder(current: Tide) -> Spot {
@@ -135,90 +257,42 @@ fn route(from: Spot, to: Spot) -> Text {
 }
 
 test "two people who find each other are paid at each ebb" {
-  var shore = Shore { beat: 1s }, tx = Tx.for_test()
-  party = [shore.arrive(), shore.arrive()]
+  var rig = Rig {}
+  players: List<Text> = ["truster", "doubter"]
+  for player in players { rig.arrive(player) }
   for number in 1..=2 {
-    var current = Tide(2, number, memory_of_only(:rest), Luck { scenery: u64(number), secrets: 1 })
-    shore.flood(edit tx, number, party, current.views())
-    for seat, seen in current.views() {
-      me = current.beach.figures.first_where(figure => figure.name == seen.me.name)
+    luck = Luck { scenery: u64(number), secrets: 1 }
+    var current = Tide(2, names.batch_for(1, number), memory_of_only(:rest), luck)
+    rig.flood(number, players, current.views())
+    given = current.views().map(seen => seen.me.name)
+    for seat, player in players {
+      me = current.beach.figures.first_where(figure => figure.name == given[seat])
         else panic("each seat has a figure")
-      shore.obey(party[seat], route(me.at, first_boulder(current)) + "lift")
+      rig.obey(player, [route(me.at, first_boulder(current)) + "lift"])
     }
 
-    while current.beats_left > 0 {
-      current.advance(shore.take_choices(party))
-      shore.show(edit tx, party, current.views(), current.beats_left)
-    }
-
-    names = current.views().map(seen => seen.me.name)
-    shore.obey(party[0], "trust {names[1]}")
-    shore.obey(party[1], "doubt {names[0]}")
-    shore.ebb(edit tx, party, Frozen.of(current.ebb(number).0))
-    expect shore.take_outbox(party[0]).text.contains("score is 18, which makes {18 * number} ")
-    expect shore.take_outbox(party[1]).text.contains("score is 1, which makes {number} ")
+    rig.host(edit current, (_, _) => {})
+    rig.obey("truster", ["trust {given[1]}"])
+    rig.obey("doubter", ["doubt {given[0]}"])
+    told = rig.ebb(current.ebb(number).0)
+    expect told["truster"].contains("score is 18, which makes {18 * number} ")
+    expect told["doubter"].contains("score is 1, which makes {number} ")
   }
 }
 
 // ## Guesses and pledges
 
-const cast: List<Text> = ["Ann", "Bob", "Cat", "Dan", "Eve", "Una", "Vera", "Wyn"]
-
-// A shore on which the whole cast meets at each flood. The first few are people, and a test may
-// credit any figure with shells or tasks.
-type Meeting {
-  shore: Shore = Shore { beat: 1s },
-  ids: Map<Text, VisitorId> = Map(),
-  figures: List<Unmasked> = [],
-}
-
-fn Meeting.new(people: Size) -> Meeting {
-  var meeting = Meeting {}
-
-  // The seats aren't in the order of the names.
-  for name in reverse cast[..people] { meeting.arrive(name) }
-  meeting.flood()
-  meeting
-}
-
-fn Meeting.arrive(edit self, name: Text) { @ids[name] = @shore.arrive() }
-
-fn Meeting.flood(edit self, names: [Text] = cast) {
-  @figures =
-    names.map(name => Unmasked { name, truth: if @ids.has(name) { :person } else { :mimic([]) } })
-  views = @ids.keys().map(name => View(huddle(names), names.find(name) else panic("no such name")))
-  var tx = Tx.for_test()
-  @shore.flood(edit tx, 1, @ids.values(), views)
-}
-
-fn Meeting.obey(edit self, name: Text, lines: [Str]) {
-  for line in lines { @shore.obey(@ids[name], line) }
-}
-
-fn Meeting.leave(edit self, name: Text) { @shore.leave(@ids[name]) }
-
-// Returns what the ebb tells each person who is still here.
-fn Meeting.ebb(edit self) -> Map<Text, Text> {
-  here = @ids.keys().filter(name => @shore.visitors.has(@ids[name]))
-  for name in here { _ = @shore.take_outbox(@ids[name]) }
-
-  var tx = Tx.for_test()
-  @shore.ebb(edit tx, @ids.values(), Frozen.of(Ebb { tide: 1, figures: @figures }))
-  expect @shore.left_behind.is_empty()
-  Map.of(here, name => (name, @shore.take_outbox(@ids[name]).text))
-}
-
 test "the ebb says what each person finally made of me, and not of anyone else" {
-  var meeting = Meeting(5)
-  meeting.obey("Bob", ["doubt ann", "pledge ann"])
-  meeting.obey("Cat", ["pledge ann", "pledge bob"])
-  meeting.obey("Dan", ["pledge ann", "doubt ann"])
-  meeting.obey("Eve", ["pledge bob"])
+  var rig = Rig(huddle(cast), people: 5)
+  rig.obey("Bob", ["doubt ann", "pledge ann"])
+  rig.obey("Cat", ["pledge ann", "pledge bob"])
+  rig.obey("Dan", ["pledge ann", "doubt ann"])
+  rig.obey("Eve", ["pledge bob"])
   if each(false, true) {
-    for name in cast[1..5] { meeting.leave(name) }
+    for name in cast[1..5] { rig.leave(name) }
   }
 
-  expect meeting.ebb()["Ann"].lines()[2..7] == [
+  expect rig.ebb_staged()["Ann"].lines()[2..7] == [
     "Bob was a person, and pledged to you.",
     "Cat was a person, and trusted you.",
     "Dan was a person, and doubted you.",
@@ -228,11 +302,11 @@ test "the ebb says what each person finally made of me, and not of anyone else" 
 }
 
 test "a copy fools those who end up trusting it" {
-  var meeting = Meeting(3)
-  meeting.obey("Ann", ["pledge vera"])
-  meeting.obey("Bob", ["trust vera"])
-  meeting.obey("Cat", ["trust vera", "doubt vera"])
-  told = meeting.ebb()
+  var rig = Rig(huddle(cast), people: 3)
+  rig.obey("Ann", ["pledge vera"])
+  rig.obey("Bob", ["trust vera"])
+  rig.obey("Cat", ["trust vera", "doubt vera"])
+  told = rig.ebb_staged()
   expect told[each("Ann", "Bob", "Cat")].contains("\nVera was a copy, and fooled 2.\n")
   expect told["Ann"].contains(
     "\n   -3  You were wrong about Vera.\n   -5  You pledged yourself to Vera, a copy.\n"
@@ -241,14 +315,14 @@ test "a copy fools those who end up trusting it" {
 }
 
 test "two who pledge to each other are both paid, on top of their trust" {
-  var meeting = Meeting(2)
-  meeting.figures[0].stacked = 2
-  meeting.figures[0].partners = ["Bob"]
-  meeting.figures[1].partners = ["Ann"]
-  meeting.obey("Bob", ["pledge ann"])
-  meeting.obey("Ann", ["pledge bob", "doubt una", "doubt vera", "doubt wyn"])
+  var rig = Rig(huddle(cast), people: 2)
+  rig.figures[0].stacked = 2
+  rig.figures[0].partners = ["Bob"]
+  rig.figures[1].partners = ["Ann"]
+  rig.obey("Bob", ["pledge ann"])
+  rig.obey("Ann", ["pledge bob", "doubt una", "doubt vera", "doubt wyn"])
 
-  told = meeting.ebb()
+  told = rig.ebb_staged()
   expect told["Bob"].contains("Your score is 33,")
   expect told["Ann"].contains("\nBob was a person, and pledged to you.\n")
   expect told["Ann"].contains("""
@@ -260,21 +334,20 @@ test "two who pledge to each other are both paid, on top of their trust" {
     Best of the tide: YOU 38, Bob 33. You came 1 of 2.
     """)
 
-  meeting.flood()
-  expect meeting.ebb()["Ann"].contains("Your score is 0, which makes 38 since")
+  rig.flood_staged(huddle(cast), rig.seated)
+  expect rig.ebb_staged()["Ann"].contains("Your score is 0, which makes 38 since")
 }
 
 test "a pledge that's withdrawn pays nobody, and only the ebb lets on" {
-  var meeting = Meeting(2), silent = Meeting(2)
+  var rig = Rig(huddle(cast), people: 2), silent = Rig(huddle(cast), people: 2)
   silent.obey("Bob", ["pledge ann", "who", "look"])
-  meeting.obey("Bob", ["pledge ann"])
-  meeting.obey("Ann", ["pledge v", "pledge b", "trust b", "who"])
-  meeting.obey("Bob", ["who", "look"])
-  meeting.obey("Ann", ["doubt b"])
-  expect meeting.shore.take_outbox(meeting.ids["Bob"])
-    == silent.shore.take_outbox(silent.ids["Bob"])
+  rig.obey("Bob", ["pledge ann"])
+  rig.obey("Ann", ["pledge v", "pledge b", "trust b", "who"])
+  rig.obey("Bob", ["who", "look"])
+  rig.obey("Ann", ["doubt b"])
+  expect rig.sent_to("Bob") == silent.sent_to("Bob")
 
-  told = meeting.ebb()
+  told = rig.ebb_staged()
   expect told["Ann"].contains("\nVera was a copy, and fooled 1.\n")
   expect told["Ann"].cut_text("Your score is -11,").1 is some(lines)
     and not lines.contains("pledge")
@@ -285,51 +358,51 @@ test "a pledge that's withdrawn pays nobody, and only the ebb lets on" {
 
 test "those who have left count in the odds, and those on the dunes don't" {
   names = cast + ["Fay", "Gil", "Hal", "Ida", "Jon", "Kit", "Lou", "Max"]
-  var meeting = Meeting {}
-  for name in ["Ann", "Bob", "Cat", "Dan", "Eve", "Fay"] { meeting.arrive(name) }
-  meeting.leave("Fay")  // She's in the party, but has gone before the flood is announced.
-  meeting.flood(names)
-  for name in cast[2..5] { meeting.leave(name) }
-  _ = meeting.shore.arrive()
-  meeting.obey("Ann", ["trust fay", "trust una"])
-  meeting.obey("Bob", ["doubt cat", "doubt una"])
+  people = cast[..5] + ["Fay"]
+  var rig = Rig {}
+  for name in people { rig.arrive(name) }
+  rig.leave("Fay")  // She's in the party, but has gone before the flood is announced.
+  rig.flood_staged(huddle(names), people)
+  for name in cast[2..5] { rig.leave(name) }
+  rig.arrive("newcomer")
+  rig.obey("Ann", ["trust fay", "trust una"])
+  rig.obey("Bob", ["doubt cat", "doubt una"])
 
-  told = meeting.ebb()
+  told = rig.ebb_staged()
   expect told["Ann"].contains("+6  You were right about Fay.\n   -4  You were wrong about Una.")
   expect told["Bob"].contains("+3  You were right about Una.\n   -7  You were wrong about Cat.")
   expect told["Bob"].contains("\nBest of the tide: Ann 2, Cat 0, Dan 0. You came 6 of 6.\n")
 }
 
 test "a tide that's called off scores nothing, and its guesses and pledges are forgotten" {
-  var meeting = Meeting(2), tx = Tx.for_test()
-  meeting.obey("Ann", ["trust vera", "pledge bob"])
-  meeting.obey("Bob", ["trust vera", "pledge ann"])
-  meeting.leave("Bob")
-  meeting.shore.call_off(edit tx, meeting.ids.values())
-  expect meeting.shore.left_behind.is_empty()
+  var rig = Rig(huddle(cast), people: 2)
+  rig.obey("Ann", ["trust vera", "pledge bob"])
+  rig.obey("Bob", ["trust vera", "pledge ann"])
+  rig.leave("Bob")
+  rig.call_off()
 
-  meeting.arrive("Bob")
-  meeting.flood()
-  var fresh = Meeting(2)
-  expect meeting.ebb() == fresh.ebb()
+  rig.arrive("Bob")
+  rig.flood_staged(huddle(cast), rig.seated)
+  var fresh = Rig(huddle(cast), people: 2)
+  expect rig.ebb_staged() == fresh.ebb_staged()
 }
 
 test "the standing lists the best three of this tide, and equal scores share a place" {
-  var meeting = Meeting(5)
-  meeting.figures[0].stacked = 30
-  _ = meeting.ebb()
+  var rig = Rig(huddle(cast), people: 5)
+  rig.figures[0].stacked = 30
+  _ = rig.ebb_staged()
 
-  meeting.flood()
-  for figure, shells in [1, 4, 4, 6, 4] { meeting.figures[figure].stacked = shells }
-  told = meeting.ebb()
+  rig.flood_staged(huddle(cast), rig.seated)
+  for figure, shells in [1, 4, 4, 6, 4] { rig.figures[figure].stacked = shells }
+  told = rig.ebb_staged()
   expect told["Cat"].contains("\nBest of the tide: Dan 6, Bob 4, YOU 4. You came 2 of 5.\n")
   expect told["Eve"].contains("\nBest of the tide: Dan 6, Bob 4, Cat 4. You came 2 of 5.\n")
   expect told["Ann"].contains("\nBest of the tide: Dan 6, Bob 4, Cat 4. You came 5 of 5.\n")
 }
 
 test "someone who's alone comes first" {
-  var meeting = Meeting(1)
-  expect meeting.ebb()["Ann"].contains("\nBest of the tide: YOU 0. You came 1 of 1.\n")
+  var rig = Rig(huddle(cast), people: 1)
+  expect rig.ebb_staged()["Ann"].contains("\nBest of the tide: YOU 0. You came 1 of 1.\n")
 }
 
 type Person = Int where 0 <= it < 5
@@ -362,9 +435,9 @@ fn Model.points(self, person: Int) -> Int {
   points + if chosen >= @people { -5 } else if @pledges.get(chosen) == person { 15 } else { 0 }
 }
 
-fn say(edit meeting: Meeting, edit model: Model, person: Int, verb: Verb, figure: Int) {
+fn say(edit rig: Rig, edit model: Model, person: Int, verb: Verb, figure: Int) {
   if person >= model.people or model.gone.has(person) { return }
-  meeting.obey(cast[person], ["{verb.name} {cast[figure]}"])
+  rig.obey(cast[person], ["{verb.name} {cast[figure]}"])
   if figure == person { return }
 
   model.trusts[(person, figure)] = verb is not :doubt
@@ -376,19 +449,19 @@ test "every ebb agrees with a model on the scores and the standing" (
   last: Person,
   moves: List<Move>,
 ) {
-  var meeting = Meeting(last + 1), model = Model { people: last + 1 }
+  var rig = Rig(huddle(cast), people: last + 1), model = Model { people: last + 1 }
   for move in moves {
     match move {
-      :say(person, verb, figure) => say(edit meeting, edit model, person, verb, figure)
+      :say(person, verb, figure) => say(edit rig, edit model, person, verb, figure)
       :pair_off(first, second) => {
-        say(edit meeting, edit model, first, :pledge, second)
-        say(edit meeting, edit model, second, :pledge, first)
+        say(edit rig, edit model, first, :pledge, second)
+        say(edit rig, edit model, second, :pledge, first)
       }
-      :leave(person) => if person <= last and model.gone.add(person) { meeting.leave(cast[person]) }
+      :leave(person) => if person <= last and model.gone.add(person) { rig.leave(cast[person]) }
     }
   }
 
-  told = meeting.ebb()
+  told = rig.ebb_staged()
   ranked = List.filled_by(model.people, person => person).sorted_by(person => -model.points(person))
   for reader in ranked.filter(person => not model.gone.has(person)) {
     text = told[cast[reader]]
@@ -413,117 +486,83 @@ test "every ebb agrees with a model on the scores and the standing" (
 
 // ## Finding someone again
 
-// Ann and Bob, who are people, on a staged beach. Any other figure is a copy.
-type Stroll { shore: Shore, beach: Beach, ids: Map<Text, VisitorId> }
-
-fn Stroll.new(rows: [Str]) -> Stroll {
-  var shore = Shore { beat: 1s }, tx = Tx.for_test()
-  ids = Map.of(cast[..2], name => (name, shore.arrive()))
-  var stroll = Stroll { shore, beach: stage(rows), ids }
-  stroll.shore.flood(edit tx, 1, ids.values(), stroll.views())
-  for name in ids.keys() { _ = stroll.sent_to(name) }
-  stroll
-}
-
-fn Stroll.views(self) -> List<View> { [View(@beach, 0), View(@beach, 1)] }
-
-fn Stroll.sent_to(edit self, name: Text) -> Text { @shore.take_outbox(@ids[name]).text }
-
-fn Stroll.reply(edit self, name: Text, line: Str) -> Text {
-  @shore.obey(@ids[name], line)
-  @sent_to(name).trim_end()
-}
-
-// Returns what Ann and Bob are each sent in these beats, in which any copy does as `copies` says.
-fn Stroll.pass(edit self, beats: Int, copies: Action = :rest) -> List<Text> {
-  var tx = Tx.for_test()
-  for _ in 0..beats {
-    var attempts = @shore.take_choices(@ids.values()).map(choice => choice else :rest)
-    attempts.grow_to(@beach.figures.size, copies)
-    @beach.advance(attempts)
-    @shore.show(edit tx, @ids.values(), @views(), beats_per_tide - @beach.beat)
-  }
-
-  @ids.keys().map(name => @sent_to(name))
-}
-
 test "where follows someone who's in sight" {
-  var stroll = Stroll(["B..", "..A", "..V"])
-  expect stroll.reply("Ann", each("where bob", "WHERE B")) == "Look for Bob 1 north 2 west."
-  expect stroll.reply("Bob", "where ann") == "Look for Ann 1 south 2 east."
+  var rig = Rig(stage(["B..", "..A", "..V"]), people: 2)
+  expect rig.reply("Ann", each("where bob", "WHERE B")) == "Look for Bob 1 north 2 west."
+  expect rig.reply("Bob", "where ann") == "Look for Ann 1 south 2 east."
 
-  _ = stroll.reply("Bob", "s e 2")
-  _ = stroll.pass(1)
-  expect stroll.reply("Ann", "where bob") == "Look for Bob 2 west."
-  _ = stroll.pass(2)
-  expect stroll.reply("Ann", "where bob") == "Look for Bob right here."
+  _ = rig.reply("Bob", "s e 2")
+  _ = rig.pass(1)
+  expect rig.reply("Ann", "where bob") == "Look for Bob 2 west."
+  _ = rig.pass(2)
+  expect rig.reply("Ann", "where bob") == "Look for Bob right here."
 }
 
 test "where counts from where I stand, and my plan goes on" {
-  var stroll = Stroll(["B..", "..A", "..V"])
-  _ = stroll.reply("Ann", "e 4 s")
-  _ = stroll.pass(1)
-  expect stroll.reply("Ann", "where bob") == "Look for Bob 1 north 3 west."
-  expect not stroll.pass(1)[0].contains("@ you")
-  expect stroll.reply("Ann", "where bob") == "You last saw Bob 1 north 4 west."
-  expect not stroll.pass(2)[0].contains("@ you")
-  expect stroll.pass(1)[0].contains("@ you")
-  expect stroll.reply("Ann", "where bob") == "You last saw Bob 2 north 6 west."
+  var rig = Rig(stage(["B..", "..A", "..V"]), people: 2)
+  _ = rig.reply("Ann", "e 4 s")
+  _ = rig.pass(1)
+  expect rig.reply("Ann", "where bob") == "Look for Bob 1 north 3 west."
+  expect not rig.pass(1)["Ann"].contains("@ you")
+  expect rig.reply("Ann", "where bob") == "You last saw Bob 1 north 4 west."
+  expect not rig.pass(2)["Ann"].contains("@ you")
+  expect rig.pass(1)["Ann"].contains("@ you")
+  expect rig.reply("Ann", "where bob") == "You last saw Bob 2 north 6 west."
 }
 
 test "where doesn't follow anyone into the mist" {
-  var stroll = Stroll(["A..B"])
-  _ = stroll.reply("Ann", "pledge bob")
-  _ = stroll.reply("Bob", "e 4 s 2")
-  _ = stroll.pass(6)
+  var rig = Rig(stage(["A..B"]), people: 2)
+  _ = rig.reply("Ann", "pledge bob")
+  _ = rig.reply("Bob", "e 4 s 2")
+  _ = rig.pass(6)
   question = each("where bob", "where")
-  expect stroll.reply("Ann", question) == "You last saw Bob 3 east."
+  expect rig.reply("Ann", question) == "You last saw Bob 3 east."
 
-  _ = stroll.reply("Ann", "e 4")
-  _ = stroll.pass(3)
-  expect stroll.reply("Ann", question) == "You last saw Bob right here."
-  expect stroll.pass(1)[0].contains("B Bob, 2 south 3 east\n")
-  expect stroll.reply("Ann", question) == "Look for Bob 2 south 3 east."
+  _ = rig.reply("Ann", "e 4")
+  _ = rig.pass(3)
+  expect rig.reply("Ann", question) == "You last saw Bob right here."
+  expect rig.pass(1)["Ann"].contains("B Bob, 2 south 3 east\n")
+  expect rig.reply("Ann", question) == "Look for Bob 2 south 3 east."
 }
 
 test "where says that someone was last seen, until they're in sight again, person or copy" {
   (name, rows) = each<(Text, List<Str>)>(("Bob", ["A..B"]), ("Vera", ["A..V", "B"]))
-  var stroll = Stroll(rows)
-  _ = stroll.reply("Ann", "pledge {name}")
-  if name == "Bob" { _ = stroll.reply("Bob", "e 4") }
-  _ = stroll.pass(4, copies: :step(:east))
-  expect stroll.reply("Ann", "where") == "You last saw {name} 3 east."
+  var rig = Rig(stage(rows), people: 2)
+  _ = rig.reply("Ann", "pledge {name}")
+  if name == "Bob" { _ = rig.reply("Bob", "e 4") }
+  _ = rig.pass(4, copies: :step(:east))
+  expect rig.reply("Ann", "where") == "You last saw {name} 3 east."
 
-  _ = stroll.reply("Ann", "e 4")
-  _ = stroll.pass(3)
-  expect stroll.reply("Ann", "where") == "You last saw {name} right here."
-  _ = stroll.pass(1)
-  expect stroll.reply("Ann", "where") == "Look for {name} 3 east."
+  _ = rig.reply("Ann", "e 4")
+  _ = rig.pass(3)
+  expect rig.reply("Ann", "where") == "You last saw {name} right here."
+  _ = rig.pass(1)
+  expect rig.reply("Ann", "where") == "Look for {name} 3 east."
 }
 
 test "where counts the step that loses someone, but not one that's refused" {
-  var stroll = Stroll([".A..B"])
-  _ = stroll.reply("Ann", "w 2")
-  _ = stroll.reply("Bob", "s")
-  expect stroll.pass(2)[0].contains("Bob is lost in the mist.\nThe sand ends there.\n")
-  expect stroll.reply("Ann", "where bob") == "You last saw Bob 4 east."
+  var rig = Rig(stage([".A..B"]), people: 2)
+  _ = rig.reply("Ann", "w 2")
+  _ = rig.reply("Bob", "s")
+  expect rig.pass(2)["Ann"].contains("Bob is lost in the mist.\nThe sand ends there.\n")
+  expect rig.reply("Ann", "where bob") == "You last saw Bob 4 east."
 }
 
 test "where alone asks about the figure that I'm pledged to" {
-  var stroll = Stroll(["AB", "", "", "V"])
-  expect stroll.reply("Ann", "where") == "You're pledged to nobody. Type where NAME."
+  var rig = Rig(stage(["AB", "", "", "V"]), people: 2)
+  expect rig.reply("Ann", "where") == "You're pledged to nobody. Type where NAME."
   for (line, answer) in [
     ("pledge v", "Look for Vera 3 south."),
     ("pledge b", "Look for Bob 1 east."),
     ("doubt b", "You're pledged to nobody. Type where NAME."),
   ] {
-    _ = stroll.reply("Ann", line)
-    expect stroll.reply("Ann", "where") == answer
+    _ = rig.reply("Ann", line)
+    expect rig.reply("Ann", "where") == answer
   }
 }
 
 test "asking where on every beat of a task changes nothing for either of us" {
-  var asking = Stroll(["A#B", "V"]), silent = Stroll(["A#B", "V"])
+  var asking = Rig(stage(["A#B", "V"]), people: 2), silent = Rig(stage(["A#B", "V"]), people: 2)
   for name in cast[..2] {
     expect asking.reply(name, "lift") == silent.reply(name, "lift")
   }
@@ -540,7 +579,7 @@ test "where agrees with each line beside the map, and asking changes nothing" (
   beats: List<(Action, Action)>,
 ) {
   rows: List<Str> = ["*A#B", "^..V"]
-  var asking = Stroll(rows), silent = Stroll(rows)
+  var asking = Rig(stage(rows), people: 2), silent = Rig(stage(rows), people: 2)
   for (ann, bob) in beats.first_items(beats_per_tide) {
     for (name, action) in [("Ann", ann), ("Bob", bob)] {
       expect asking.reply(name, action.word()) == silent.reply(name, action.word())

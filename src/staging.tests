@@ -12,7 +12,7 @@ import ./view { View }
 
 // ## Beaches
 
-const cast: List<Text> = ["Ann", "Bob", "Cat", "Vera"]
+pub const cast: List<Text> = ["Ann", "Bob", "Cat", "Dan", "Eve", "Una", "Vera", "Wyn"]
 
 // Builds a beach from a picture of its north-west corner, where the cast go by their initials.
 pub fn stage(rows: [Str]) -> Beach {
