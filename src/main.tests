@@ -1,52 +1,23 @@
-// These tests run the real main on a simulated network and clock.
+// These tests run the real main on a simulated network and clock. Those of restarts and disk faults
+// are in recovery.tests.
 import sim
 import tasks
-import server/scenarios {
-  checkpoint, close, DiskFault, kill, power_loss, send_sigterm, set_disk_fault, start, wait,
-  write_bytes, write_bytes_until,
-}
+import server/scenarios { checkpoint, close, send_sigterm, wait, write_bytes, write_bytes_until }
 import ./memory { Fragment, Recording }
+import ./players {
+  await_name, crowd, expect_new_names, play, receive, receive_until, send, trace_everyone,
+}
 import ./situation { Situation }
 
 with scenarios
 
 fn settings_for(beat: Duration) -> List<Text> { ["--listen", "127.0.0.1:8090", "--beat", "{beat}"] }
 
-fn with_server(scenario: fn()) { scenarios.run(main, settings: settings_for(1s), scenario) }
-
-// Sends text on the named connection, which stays open, and returns what has arrived.
-fn send(connection: Str, text: Str) -> Text {
-  write_bytes(connection, text, 200ms).bytes().utf8_lossy()
+pub fn with_server(beat: Duration = 1s, scenario: fn()) {
+  scenarios.run(main, settings: settings_for(beat), scenario)
 }
 
-fn receive(connection: Str) -> Text { send(connection, "") }
-
-// Returns all that arrives until `marker` has.
-fn receive_until(connection: Str, marker: Str) -> Text {
-  reply = write_bytes_until(connection, "", 3m, so_far => so_far.bytes().contains(marker))
-  expect reply.bytes().contains(marker)
-  reply.bytes().utf8_lossy()
-}
-
-// Waits for the next tide, and returns the name that it gives.
-fn await_name(connection: Str) -> Text {
-  text = receive_until(connection, "Your name is ")
-  (_, rest) = text.cut_text("Your name is ")
-  (rest else panic("it has arrived")).cut('.').0
-}
-
-fn trace_everyone(connection: Str) -> Text {
-  initials = "abcdefghijklmnopqrstuvwxyz".char_list()
-  send(connection, initials.map(initial => "trace {initial}\n").join(""))
-}
-
-// Plays the next tide with one plan, and returns the name that it was played under.
-fn play(connection: Str, plan: Str) -> Text {
-  name = await_name(connection)
-  _ = send(connection, "{plan}\n")
-  _ = receive_until(connection, "The next tide")
-  name
-}
+// ## Connections
 
 test "a visitor is welcomed, forgiven a typing mistake, and can leave" {
   with_server(() => {
@@ -70,7 +41,7 @@ test "a line that's too long ends the connection" {
 }
 
 test "a newcomer to a slow game can wait for the tide without typing" {
-  scenarios.run(main, settings: settings_for(10s), () => {
+  with_server(beat: 10s, () => {
     wait(105s)
     expect receive("ann").ends_with("The next tide is due in 1,000 seconds.\n")
     wait(1_000s, jumps: 200)
@@ -81,7 +52,7 @@ test "a newcomer to a slow game can wait for the tide without typing" {
 test "at any speed, a player can watch a whole tide in silence, but not keep a place forever" {
   set_time_limit(120s)
   beat = each(1500ms, 6s, 1m)
-  scenarios.run(main, settings: settings_for(beat), () => {
+  with_server(beat, () => {
     wait(beat * 10 + 1s)  // The first tide has just come in, so this is the longest wait.
     _ = receive("ann")
     for _ in 0..180 { wait(beat, jumps: 1) }
@@ -102,6 +73,8 @@ test "a shutdown doesn't wait for the players" {
   })
 }
 
+// ## Tides
+
 test "a newcomer waits for the next tide, which renames everyone" {
   with_server(() => {
     first_name = await_name("ann")
@@ -113,137 +86,9 @@ test "a newcomer waits for the next tide, which renames everyone" {
   })
 }
 
-// In a small crowd, names would seldom come up again even by chance.
-const crowd: List<Text> = List.filled_by(40, index => "player {index}")
-
-fn await_new_names(previous: Set<Text>, players: [Text] = crowd) -> Set<Text> {
-  names = Set.of(tasks.map(players, player => await_name(player)))
-  expect names.size == players.size and not names.has_any(previous)
-  names
-}
-
-fn expect_new_names(after_each_flood: fn()) {
-  var previous = Set<Text>()
-  for _ in 0..3 {
-    previous = await_new_names(previous)
-    after_each_flood()
-  }
-}
-
 test "nobody in a crowd gets a name from the tide before" {
   set_time_limit(120s)
   with_server(() => expect_new_names(() => {}))
-}
-
-type Stop = shutdown | crash | power_cut
-
-fn connect(players: [Text]) { _ = tasks.map(players, player => receive(player)) }
-
-fn restart(stop: Stop, players: [Text] = crowd) {
-  match stop {
-    :shutdown => send_sigterm()
-    :crash => kill()
-    :power_cut => power_loss()
-  }
-
-  for player in players { close(player) }
-  start([])
-  connect(players)
-}
-
-test "nobody gets a name from the tide before a restart, however and whenever it stopped" {
-  set_time_limit(120s)
-  (stop, delay) = (each(Stop.all), each(0s, 40s, 85s))
-  with_server(() => expect_new_names(() => {
-    wait(delay)
-    restart(stop)
-  }))
-}
-
-test "nobody gets a name from a tide that couldn't be saved, after a restart" {
-  set_time_limit(120s)
-  (unsaved, restarts) = each((1, 1), (2, 1), (3, 1), (1, 2))
-  with_server(() => {
-    started = checkpoint()
-    var previous = await_new_names(Set())
-    set_disk_fault(:full)
-    for later in 1..=unsaved {
-      previous = await_new_names(previous)
-      expect (checkpoint().at - started.at) / 1000 == 10 + 100 * later
-    }
-
-    set_disk_fault(:ok)
-    for _ in 0..restarts { restart(:shutdown) }
-    _ = await_new_names(previous)
-  })
-}
-
-table DiskState | fault: DiskFault {
-  working       | :ok
-  full          | :full
-  failing_syncs | :error
-}
-
-// What happens before a tide is due. A server may be stopped before it has had a tide.
-data Upset { stop: Stop?, disk: DiskState }
-type Upsets = List<Upset> where it.size <= 6
-
-test "whichever saves fail and whenever it restarts, no tide has a name from the one before" (
-  upsets: Upsets,
-) {
-  set_time_limit(120s)
-  players = crowd[..15]
-  with_server(() => {
-    connect(players)
-    var previous = Set<Text>(), is_new = true, may_have_saved = false
-    for upset in upsets + [Upset { stop: :crash, disk: :working }] {
-      if upset.stop is some(stop) {
-        set_disk_fault(:ok)
-        restart(stop, players)
-        is_new = true
-
-        // A number whose sync failed may be on the disk, and then it was a tide that had nobody.
-        if may_have_saved { previous = Set() }
-      }
-
-      set_disk_fault(upset.disk.fault, optional: true)
-
-      if is_new and upset.disk is not :working {
-        expect receive_until(players[0], "\n") == "The next tide is due in 20 seconds.\n"
-        may_have_saved = may_have_saved or upset.disk is :failing_syncs
-      } else {
-        previous = await_new_names(previous, players)
-        is_new = false
-        may_have_saved = false
-      }
-    }
-  })
-}
-
-test "a new server holds back its first tide until it can save, whoever is there" {
-  set_time_limit(120s)
-  (fault, has_company) = (each<DiskFault>(:full, :error), each(false, true))
-  scenarios.run(main, settings: settings_for(1500ms), () => {
-    for _ in 1..=5 { _ = await_name("cat") }
-    kill()
-    if fault is :full { set_disk_fault(fault) }  // The store won't open while syncs fail.
-    start([])
-    set_disk_fault(fault)
-
-    started = checkpoint()
-    _ = receive("ann")
-    if has_company { _ = receive("bob") }
-    for beat in [10, 30] {
-      since = checkpoint()
-      expect receive_until("ann", "\n") == "The next tide is due in 30 seconds.\n"
-      expect (checkpoint().at - started.at) / 1500 == beat
-      expect since.was_logged("tide 6 is held back")
-    }
-
-    set_disk_fault(:ok)
-    expect receive_until("ann", "Your name").starts_with("\nTIDE 6 comes in.")
-    expect (checkpoint().at - started.at) / 1500 == 50
-  })
 }
 
 // No real play makes this recording. Comparing anything with it overflows, so every tide panics on
@@ -277,6 +122,8 @@ test "typing faster doesn't make anyone walk faster" {
     expect receive("ann").count("You walk east.") == 3
   })
 }
+
+// ## Secrecy
 
 test "a tide that everyone has left runs its course" {
   with_server(() => {
@@ -319,19 +166,6 @@ test "a newcomer can't tell from the wait whether anyone else is there" {
     == told_while_waiting(arrival, :absent)
 }
 
-// In a scene, the disk is the only work that takes time. On the slower one, saving outlasts a beat.
-test "work doesn't delay later beats, unless it makes the sea miss a whole one" {
-  (disk_delay, cycle) = each((100ms, 100s), (900ms, 100s), (1100ms, 101s))
-  with_server(() => {
-    _ = await_name("ann")  // The first tide only comes in after its save, so time the second.
-    set_disk_fault(:slow(disk_delay))
-    _ = await_name("ann")
-    since = checkpoint()
-    _ = await_name("ann")
-    expect (checkpoint().at - since.at - cycle.ms()).abs() <= 1  // A sleep can be 1 ms late.
-  })
-}
-
 test "only the ebb says who was who" {
   with_server(() => {
     _ = receive("bob")
@@ -362,30 +196,7 @@ test "lots are drawn afresh at each tide" {
   })
 }
 
-// None of this can be refused, wherever the tide puts the player.
-const greetings = "wait 2 wave wait 3 bow wait 4 nod ".repeat(5)
-
-// Copies choose by likeness and by whim, so one tide may pass without a given visit being used.
-fn is_borrowed_soon(connection: Str, credit: Str) -> Bool {
-  for _ in 0..5 {
-    _ = play(connection, "wait")
-    if trace_everyone(connection).contains(credit) { return true }
-  }
-
-  false
-}
-
-test "copies borrow from a real visit, which outlasts a power failure" {
-  set_time_limit(120s)
-  with_server(() => {
-    name = play("ann", greetings)
-    expect is_borrowed_soon("ann", "YOU (as {name}, tide 1)")
-
-    power_loss()
-    start([])
-    expect is_borrowed_soon("bob", "{name} (tide 1)")
-  })
-}
+// ## Recordings
 
 test "every dancer is in the standing, but at most 10 are credited with a copy's dance" {
   set_time_limit(120s)
@@ -404,34 +215,7 @@ test "every dancer is in the standing, but at most 10 are credited with a copy's
   })
 }
 
-test "the game goes on when the disk is full" {
-  with_server(() => {
-    _ = play("ann", "wait")
-    set_disk_fault(:full)
-    _ = play("ann", greetings)
-    set_disk_fault(:ok)
-    _ = play("ann", greetings)
-    expect not trace_everyone("ann").contains("tide 2)")
-
-    power_loss()
-    start([])
-    expect receive_until("bob", "Your name").contains("TIDE 4 comes in")
-  })
-}
-
-test "the game goes on when syncs fail, and saves again once they work" {
-  with_server(() => {
-    _ = play("ann", "wait")
-    set_disk_fault(:error)
-    _ = play("ann", greetings)
-    set_disk_fault(:ok)
-    _ = play("ann", greetings)
-
-    power_loss()
-    start([])
-    expect receive_until("bob", "Your name").contains("TIDE 4 comes in")
-  })
-}
+// ## Several players at once
 
 test "players who come and go just as the tide comes in are each on the beach or on the dunes" {
   set_time_limit(120s)
