@@ -2,7 +2,9 @@
 // are in recovery.tests.
 import sim
 import tasks
-import server/scenarios { checkpoint, close, send_sigterm, wait, write_bytes, write_bytes_until }
+import server/scenarios {
+  checkpoint, close, run_command, send_sigterm, wait, write_bytes, write_bytes_until,
+}
 import ./memory { Fragment, Recording }
 import ./players {
   await_name, crowd, expect_new_names, play, receive, receive_until, send, trace_everyone,
@@ -60,6 +62,37 @@ test "at any speed, a player can watch a whole tide in silence, but not keep a p
 
     wait(max(15m - beat * 180, beat * 20), jumps: 20)
     expect receive("ann").ends_with("You doze off, and wake up at home.\n")
+  })
+}
+
+// ## Starting and stopping
+
+test "a beat that's too short or too long is a bad option" {
+  beat = each("0ms", "2m")
+  scenarios.run(main, autostart: false, () => {
+    ended = run_command("--listen 127.0.0.1:8090 --beat {beat}")
+    expect ended.exit_code == 2 and ended.stderr.contains("--beat")
+  })
+}
+
+test "a second server on the same data exits with 3, and the first plays on" {
+  with_server(() => {
+    _ = await_name("ann")
+    expect run_command("--listen 127.0.0.1:8091").exit_code == 3
+    expect receive_until("ann", "TIDE 2 comes in").contains("THE EBB of tide 1")
+  })
+}
+
+test "a shutdown says goodbye and ends the connection, on the dunes or on the beach" {
+  is_playing = each(false, true)
+  with_server(() => {
+    _ = if is_playing { await_name("ann") } else { receive("ann") }
+    since = checkpoint()
+    send_sigterm()
+    reply = write_bytes("ann", "", 1s)
+    expect reply.bytes() == "The beach is closing.\n"
+    expect reply.is_closed()
+    expect since.exit_codes() == [0]
   })
 }
 

@@ -1,6 +1,7 @@
-import ./beach { Beach }
+import ./beach { Beach, Figure }
 import ./sand { Spot }
-import ./staging { stage }
+import ./shore { Rig }
+import ./staging { cast, huddle, stage }
 
 // Plays a beat, and returns what Ann is told.
 fn told(edit beach: Beach, attempts: [Action]) -> Text {
@@ -44,6 +45,20 @@ test "the map shows each figure and thing in sight, in its place" (seed: u64) {
         }
     }
   }
+}
+
+test "the figures' lines go on below the map, if there are more than it has rows" {
+  var rig = Rig(huddle(cast), people: 1)
+  expect rig.reply("Ann", "look").lines() == [
+    `  ~ ~ ~ ~ ~ ~ ~    @ you, Ann, with 0 shells`,
+    `  ~ ~ ~ ~ ~ ~ ~    B Bob, right here`,
+    `  ~ ~ ~ ~ ~ ~ ~    C Cat, right here`,
+    `  " " " @ . . .    D Dan, right here`,
+    `  " " " . . . .    E Eve, right here`,
+    `  " " " . . . .    U Una, right here`,
+    `  " " " . . . .    V Vera, right here`,
+    `                   W Wyn, right here`,
+  ]
 }
 
 test "what happens out of sight isn't told" {
@@ -91,4 +106,48 @@ test "a player who joins a task is told whose it is" {
   _ = told(edit beach, [:rest, :take_hold(:crown)])
   expect told(edit beach, [:take_hold(:crown), :rest])
     == "You take hold of a capstone. Bob has the other side. Stay to finish, or step away."
+}
+
+fn captions_for_ann(edit rig: Rig) -> List<Text> {
+  rig.reply("Ann", "look").lines().filter(line => line.size > 19).map(line => line[19..])
+}
+
+test "the map says who holds a boulder, and a refused take doesn't delay the task" {
+  var rig = Rig(stage(["A#B", "C"]), people: 3)
+  for name in ["Ann", "Bob"] { rig.obey(name, ["lift"]) }
+  _ = rig.pass(1)
+  expect captions_for_ann(edit rig) == [
+    "@ you, Ann, with 0 shells, holding a boulder",
+    "B Bob, 2 east, holding a boulder",
+    "C Cat, 1 south",
+  ]
+
+  rig.obey("Ann", ["take"])
+  expect rig.pass(1)["Ann"]
+    .starts_with("You already have hold of something. Step away to let go.\n")
+  expect rig.pass(2)["Cat"] == ""
+  expect rig.pass(1)["Cat"] == "Ann finds a pearl. Bob finds a pearl.\n"
+}
+
+test "two who stand on a cairn can crown it, and the map says what they hold and stand on" {
+  cairn = Spot { x: 0, y: 0 }
+  figures: List<Figure> = [
+    Figure { name: "Ann", at: cairn },
+    Figure { name: "Bob", at: cairn },
+    Figure { name: "Cat", at: Spot { x: 2, y: 0 } },
+  ]
+  var rig = Rig(Beach.arranged(stage(["^"]).ground, figures), people: 3)
+  for name in ["Ann", "Bob"] { rig.obey(name, ["crown"]) }
+  _ = rig.pass(1)
+  expect captions_for_ann(edit rig) == [
+    "@ you, Ann, with 0 shells, holding a capstone, on ^",
+    "B Bob, right here, on ^, holding a capstone",
+    "C Cat, 2 east",
+  ]
+
+  expect rig.pass(3).values().all(text => text.is_empty())
+  fifth = rig.pass(1)
+  expect fifth["Ann"] == "You and Bob crown the cairn!\n"
+  expect fifth["Cat"] == "Ann helps to crown a cairn. Bob helps to crown a cairn.\n"
+  expect captions_for_ann(edit rig)[0] == "@ you, Ann, with 0 shells, on !"
 }

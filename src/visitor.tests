@@ -47,6 +47,20 @@ test "no line upsets a visitor" (lines: List<Text>) {
   for line in lines { visitor.obey(line) }
 }
 
+test "who says so if I've met nobody" {
+  var visitor = on_beach(["A...B"])
+  expect visitor.reply("who") == "You've met nobody yet."
+}
+
+test "l, ? and t are short for look, help and take" {
+  var visitor = on_beach(["A"])
+  expect visitor.reply(each("l", "look")) == narration.picture(View(stage(["A"]), 0))
+  expect visitor.reply(each("?", "help")) == commands.help
+  expect visitor.reply(each("t", "take")) == ""
+  expect visitor.take_choice() == :gather
+  expect visitor.take_choice() == :rest
+}
+
 test "a guess is about someone who was met, and can be changed" {
   var visitor = on_beach(["AB....C"])
   expect visitor.reply("who") == "You've met Bob."
@@ -118,6 +132,12 @@ fn Visitor.play(edit self, number: Int, plan: Str, lent: Recording) -> (Recordin
   @ebb(Frozen.of(revealed), Poll {}, Standing(revealed, Poll {}))
   for figure in revealed.figures { @obey("trace {figure.name}") }
   (recordings.first(), @take_outbox().text)
+}
+
+test "trace refuses a name that wasn't in my last tide" {
+  var visitor = Visitor()
+  _ = visitor.play(1, "wait", memory_of_only(:rest).recordings[0])
+  expect visitor.reply("trace zzz") == "That doesn't pick out a name from tide 1."
 }
 
 test "a visit is still mine after I've only watched for 200 tides" {
