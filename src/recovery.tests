@@ -38,6 +38,15 @@ test "nobody gets a name from the tide before a restart, however and whenever it
   }))
 }
 
+test "a tide that's cut off keeps its number, whether or not it was the server's first" {
+  (stop, tides) = (each(Stop.all), each(1, 2))
+  with_server(() => {
+    for _ in 1..=tides { _ = await_name("ann") }
+    restart(stop, ["ann"])
+    expect receive_until("ann", "Your name").starts_with("\nTIDE {tides + 1} comes in.")
+  })
+}
+
 // Copies choose by likeness and by whim, so one tide may pass without a given visit being used.
 fn is_borrowed_soon(connection: Str, credit: Str) -> Bool {
   for _ in 0..5 {
@@ -88,6 +97,15 @@ test "work doesn't delay later beats, unless it makes the sea miss a whole one" 
     since = checkpoint()
     _ = await_name("ann")
     expect (checkpoint().at - since.at - cycle.ms()).abs() <= 1  // A sleep can be 1 ms late.
+  })
+}
+
+test "someone who comes while the first tide is being saved is in time for it" {
+  with_server(() => {
+    set_disk_fault(:slow(3s))
+    wait(11s)
+    expect receive("ann").ends_with("The next tide is due in 1 second.\n")
+    expect receive_until("ann", "Your name").starts_with("\nTIDE 1 comes in.")
   })
 }
 

@@ -164,3 +164,13 @@ test "each visit of mine that the sea remembers is credited to me" {
     if kept is some(recording) { remembered.push(recording) }
   }
 }
+
+// The sea can still have an older one, if the later ones couldn't be saved.
+test "a trace only knows my latest 200 visits for mine" {
+  var visitor = Visitor()
+  (kept, _) = visitor.play(1, "wave 8", memory_of_only(:rest).recordings[0])
+  mine = kept else panic("it wasn't recorded")
+  for number in 2..=200 { _ = visitor.play(number, "wave 8", mine) }
+  expect visitor.play(201, "wave 8", mine).1.count(", tide 1) at beat") == 7 * 80
+  expect visitor.play(202, "wave 8", mine).1.count(" (tide 1) at beat") == 7 * 80
+}
