@@ -11,15 +11,25 @@ const beginnings: List<Text> = [
 // A tide's names all come from one batch.
 pub type Batch = Int where 0 <= it < 4
 
-// The first 30 take turns for batches 0 and 1, and the rest for 2 and 3. Any batch is enough for
-// the largest crowd. They're all one length, so that no name is the start of another.
-const endings: List<Text> = [
-  "ada", "ain", "ana", "ard", "ary", "ash", "ava", "eda", "ell", "ena",
-  "ent", "ess", "eth", "ian", "ick", "ida", "ika", "ina", "ion", "ira",
-  "ith", "ock", "old", "oma", "ona", "ora", "ott", "ula", "und", "wen",
-  "ace", "ade", "ala", "ald", "ama", "and", "ant", "ara", "arn", "ath",
-  "ela", "eld", "end", "eon", "era", "ern", "ett", "eva", "ice", "ila",
-  "ima", "ine", "ita", "iva", "ola", "ond", "osa", "ova", "una", "ura",
+// The endings for each batch. No two batches share one, and any batch is enough for the largest
+// crowd. They're all one length, so that no name is the start of another.
+const endings: List<List<Text>> = [
+  [
+    "ada", "ana", "ary", "ava", "ell", "ent", "eth", "ick",
+    "ika", "ion", "ith", "old", "ona", "ott", "und",
+  ],
+  [
+    "ain", "ard", "ash", "eda", "ena", "ess", "ian", "ida",
+    "ina", "ira", "ock", "oma", "ora", "ula", "wen",
+  ],
+  [
+    "ace", "ala", "ama", "ant", "arn", "ela", "end", "era",
+    "ett", "ice", "ima", "ita", "ola", "osa", "una",
+  ],
+  [
+    "ade", "ald", "and", "ara", "ath", "eld", "eon", "ern",
+    "eva", "ila", "ine", "iva", "ond", "ova", "ura",
+  ],
 ]
 
 pub spec fn are_distinct(names: [Text]) -> Bool {
@@ -34,8 +44,14 @@ pub spec fn are_distinct(names: [Text]) -> Bool {
 // as season 0, whose batches have all the names that were dealt then.
 pub fn batch_for(season: Int, tide: Int) -> Batch { 2 * season.floor_mod(2) + tide.floor_mod(2) }
 
-pub fn is_in_batch(name: Str, batch: Batch) -> Bool {
-  endings.find(name.last_bytes(3)) is some(place) and 2 * (place / 30) + place % 2 == batch
+pub spec fn is_in_batch(name: Str, batch: Batch) -> Bool {
+  endings[batch].any(ending => name.ends_with(ending))
+}
+
+fn names_with(beginning: Text, batch: Batch) -> List<Text> {
+  claim every name in result { is_in_batch(name, batch) }
+
+  endings[batch].map(ending => beginning + ending)
 }
 
 // Names a crowd, in alphabetical order.
@@ -46,10 +62,7 @@ pub fn deal(stretches: Stretches, batch: Batch, edit rng: Rng) -> List<Text> {
   var taken = Set<Text>(), dealt = List<Text>()
   order = rng.sample(beginnings, beginnings.size)
   for index in 0..stretches * sand.figures_per_stretch {
-    beginning = order[index % order.size]
-    free = endings
-      .map(ending => beginning + ending)
-      .filter(name => is_in_batch(name, batch) and not taken.has(name))
+    free = names_with(order[index % order.size], batch).filter(name => not taken.has(name))
     name = rng.choice(free) else panic("there are enough names for a tide")
     taken.add(name)
     dealt.push(name)
