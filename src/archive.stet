@@ -3,6 +3,7 @@ import server/rules
 import server/saved_state
 import server/store
 import ./memory { Fragment, Memory, Recording }
+import ./season { Season }
 import ./seeds
 
 // All of these are searched for every figure on every beat, so the oldest are forgotten.
@@ -10,7 +11,7 @@ pub const max_recordings = 200
 
 pub type Archive {
   pub readonly last_tide: Int = 0,
-  pub readonly last_season: Int = 0,  // names.batch_for says what this is for
+  pub readonly last_season: Int = 0,
   recordings: store.Table<(Int, Int), Recording> = store.Table(),  // by tide, oldest first
 }
 
@@ -24,6 +25,10 @@ pub Archive is saved_state.Stored {
 }
 
 pub const database = saved_state.Database<Archive>.new()
+
+pub fn Archive.next_season(self) -> Season {
+  Season { number: @last_season + 1, first_tide: @last_tide + 1 }
+}
 
 // The seeded examples are never forgotten, so a copy always has something to go on.
 pub fn Archive.memory(self) -> Memory {
@@ -42,14 +47,14 @@ fn Archive.add(edit self, tide: Int, recordings: [Recording]) {
 }
 
 // Saves a season with the number of its first tide. Returns false if that tide has to be held back.
-pub fn begin_season(season: Int, tide: Int) -> Bool {
+pub fn begin_season(season: Season) -> Bool {
   claim if result { saved_state.Database.change returned _ }
 
   database.change(rules.no_caller(), (archive, _) => {
-    archive.last_season = season
-    archive.last_tide = tide
+    archive.last_season = season.number
+    archive.last_tide = season.first_tide
   }) catch e {
-    Log.line("tide {tide} is held back, since it may not have been saved: {e}")
+    Log.line("tide {season.first_tide} is held back, since it may not have been saved: {e}")
     return false
   }
 

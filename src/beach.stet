@@ -221,22 +221,6 @@ pub fn Beach.new(stretches: Stretches, batch: Batch, seed: u64) -> Beach {
   Beach.arranged(Ground(stretches, rng.next()), figures)
 }
 
-// **Names.** Nobody has a name from the tide before, or from any tide of the season before.
-pub proof fn names_are_new(
-  season: (Int, Int),
-  tide: (Int, Int),
-  stretches: (Stretches, Stretches),
-  seeds: (u64, u64),
-) {
-  require (season.1 == season.0 and tide.1 == tide.0 + 1) or season.1 == season.0 + 1
-  claim if Beach(stretches.0, names.batch_for(season.0, tide.0), seeds.0) returns earlier
-      and Beach(stretches.1, names.batch_for(season.1, tide.1), seeds.1) returns later {
-    every before in earlier.figures {
-      every after in later.figures { after.name != before.name }
-    }
-  }
-}
-
 pub fn Beach.arranged(take ground: Ground, take figures: List<Figure>) -> Beach {
   require figures.all(figure => figure.at.is_on_sand(ground.stretches))
   proved require have_distinct_names(figures)

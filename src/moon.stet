@@ -3,7 +3,7 @@
 import shared_state
 import tasks
 import ./archive { Archive, database }
-import ./names
+import ./season { Season }
 import ./shore { Party, Shared, Shore }
 import ./tide { Luck, Tide }
 
@@ -20,12 +20,12 @@ fn Pulse.wait_for_beat(self) -> Bool {
 pub fn run(beat: Duration) {
   // **Names.** No tide is played until its season has been saved, or a restart could use that
   // season's names again.
-  claim before play_tide(played, _, _, _) { archive.begin_season(played, _) returned true }
+  claim before play_tide(played, _, _, _) { archive.begin_season(played) returned true }
 
   pulse = Pulse { started: Clock.monotonic(), beat }
-  season = database.state().last_season + 1
-  var number = database.state().last_tide
-  if not wait_for_first_tide(season, number + 1, pulse) { return }
+  season = database.state().next_season()
+  var number = season.first_tide - 1
+  if not wait_for_first_tide(season, pulse) { return }
 
   loop {
     if shared_state.change(Shared, (state, _) => state.count_down()) is some(party) {
@@ -46,11 +46,11 @@ pub fn run(beat: Duration) {
 // Waits for a beat on which the first tide is due and can be saved. The caller counts that beat, so
 // that anyone who comes during the save is in the party. Returns false if the server is shutting
 // down.
-fn wait_for_first_tide(season: Int, number: Int, pulse: Pulse) -> Bool {
+fn wait_for_first_tide(season: Season, pulse: Pulse) -> Bool {
   while pulse.wait_for_beat() {
     if shared_state.read(Shared, state => state.beats_to_flood) > 1 {
       _ = shared_state.change(Shared, (state, _) => state.count_down())
-    } else if archive.begin_season(season, number) {
+    } else if archive.begin_season(season) {
       return true
     } else {
       shared_state.change(Shared, (state, tx) => state.hold_back(edit tx))
@@ -61,11 +61,11 @@ fn wait_for_first_tide(season: Int, number: Int, pulse: Pulse) -> Bool {
 }
 
 // Returns false if the server is shutting down.
-fn play_tide(season: Int, number: Int, party: Party, pulse: Pulse) -> Bool {
+fn play_tide(season: Season, number: Int, party: Party, pulse: Pulse) -> Bool {
   // **Seats.** The tide and the shore always deal with the same party, and views and choices pass
   // between them unchanged.
   claim before Tide.new(people, batch, _, _) {
-    people == party.size and batch == names.batch_for(season, number)
+    people == party.size and batch == season.batch_for(number)
   }
 
   claim before Shore.flood(_, _, announced, seated, views) {
@@ -102,7 +102,7 @@ fn play_tide(season: Int, number: Int, party: Party, pulse: Pulse) -> Bool {
   }
 
   luck = Luck { scenery: new_seed(), secrets: new_seed() }
-  var tide = Tide(party.size, names.batch_for(season, number), database.state().memory(), luck)
+  var tide = Tide(party.size, season.batch_for(number), database.state().memory(), luck)
   first_views = tide.views()
   shared_state.change(Shared, (state, tx) => state.flood(edit tx, number, party, first_views))
 

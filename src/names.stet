@@ -38,12 +38,6 @@ pub spec fn are_distinct(names: [Text]) -> Bool {
   }
 }
 
-// A season is the tides that a server plays before it stops. They take turns with two batches, and
-// the next season has the other two. So a tide needn't know the names or even the number of the one
-// before, which a failed save and a restart could lose. Data from before there were seasons counts
-// as season 0, whose batches have all the names that were dealt then.
-pub fn batch_for(season: Int, tide: Int) -> Batch { 2 * season.floor_mod(2) + tide.floor_mod(2) }
-
 pub spec fn is_in_batch(name: Str, batch: Batch) -> Bool {
   endings[batch].any(ending => name.ends_with(ending))
 }
@@ -79,25 +73,6 @@ pub fn find(typed: Str, among: [Text]) -> Size? {
 
 expect find("br", ["Alada", "Brash"]) == 1
 expect find("al", ["Alada", "Alock"]) is none
-
-test "every name is new, even in the largest crowds" (seed: u64) {
-  var rng = random.new(seed), previous = List<Text>()
-  season = each(0, 1)
-  for tide, stretches in [1, sand.max_stretches, sand.max_stretches, 1] {
-    names = deal(stretches, batch_for(season, tide), edit rng)
-    expect Set.of(names).size == stretches * 8
-    expect Set.of(names).intersection(Set.of(previous)).is_empty()
-    previous = names
-  }
-}
-
-test "the largest crowd has no name from any tide of the season before" (seed: u64) {
-  var rng = random.new(seed)
-  season = each(0, 1)
-  earlier = deal(sand.max_stretches, batch_for(season, each(2, 3)), edit rng)
-  later = deal(sand.max_stretches, batch_for(season + 1, 2), edit rng)
-  expect not Set.of(later).has_any(Set.of(earlier))
-}
 
 test "in a small crowd, everyone has their own initial" (seed: u64) {
   var rng = random.new(seed)

@@ -3,7 +3,7 @@ import random
 import ./actions { Action }
 import ./ebb { Unmasked }
 import ./shore { Rig }
-import ./staging { memory_of_only, seeded }
+import ./staging { first_season, memory_of_only, seeded }
 import ./tide { beats_per_tide }
 
 // What each figure tries on each beat, by its name.
@@ -29,7 +29,7 @@ fn play(people: tide.Headcount, seed: Int, memory: Memory, script: Script?) -> S
     while rig.count_down() is none { rig.obey("me", ["look"]) }
 
     luck = Luck { scenery: rng.next(), secrets: rng.next() }
-    var current = Tide(people, names.batch_for(1, number), memory, luck)
+    var current = Tide(people, first_season.batch_for(number), memory, luck)
     rig.flood(number, ["me"] + others, current.views())
     rig.host(edit current, (host, now) => {
       if script is some(parts) { bustle(edit host, now, others, parts) }

@@ -1,8 +1,7 @@
 import ./beach { Beach }
 import ./ebb { Unmasked }
-import ./names
 import ./sand { Spot }
-import ./staging { cast, huddle, memory_of_only, stage }
+import ./staging { cast, first_season, huddle, memory_of_only, stage }
 import ./tide { Luck, Tide }
 
 // A shore, for which a test plays the parts of the connections and the moon. Visitors go by names
@@ -170,7 +169,7 @@ test "two people who find each other are paid at each ebb" {
   for player in players { rig.arrive(player) }
   for number in 1..=2 {
     luck = Luck { scenery: u64(number), secrets: 1 }
-    var current = Tide(2, names.batch_for(1, number), memory_of_only(:rest), luck)
+    var current = Tide(2, first_season.batch_for(number), memory_of_only(:rest), luck)
     rig.flood(number, players, current.views())
     given = current.views().map(seen => seen.me.name)
     for seat, player in players {

@@ -5,6 +5,7 @@ import ./ground { Ground, Thing }
 import ./memory { Fragment, Memory, Origin, Recording }
 import ./recorder { Recorder }
 import ./sand { Offset, Spot, Stretches }
+import ./season { Season }
 import ./seeds
 import ./situation { Situation }
 import ./tide { beats_per_tide, Tide }
@@ -54,6 +55,8 @@ pub fn moved(beach: Beach, east: Int, stretches: Stretches) -> Beach {
 }
 
 // ## Tides
+
+pub const first_season = Season { number: 1, first_tide: 1 }
 
 // Plays a new tide to its end. Before each beat, `choose` gets the beat's number, from 0, and
 // returns each seat's choice. The result has a track for each figure: how it was after each beat.

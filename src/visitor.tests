@@ -1,5 +1,5 @@
 import ./memory { Memory, Recording }
-import ./staging { huddle, memory_of_only, play_out, stage }
+import ./staging { first_season, huddle, memory_of_only, play_out, stage }
 import ./tide { Luck, Tide }
 
 fn on_beach(rows: [Str]) -> Visitor {
@@ -123,7 +123,7 @@ test "where doesn't let on that someone I haven't met is on the beach" {
 fn Visitor.play(edit self, number: Int, plan: Str, lent: Recording) -> (Recording?, Text) {
   memory = Memory { recordings: [lent] }
   var current =
-    Tide(1, names.batch_for(1, number), memory, Luck { scenery: u64(number), secrets: 1 })
+    Tide(1, first_season.batch_for(number), memory, Luck { scenery: u64(number), secrets: 1 })
   @flood(number, current.views()[0])
   @obey(plan)
   _ = play_out(edit current, _ => [@take_choice()])
