@@ -24,37 +24,30 @@ pub fn run(beat: Duration) {
 
   pulse = Pulse { started: Clock.monotonic(), beat }
   season = database.state().next_season()
-  var number = season.first_tide - 1
-  if not wait_for_first_tide(season, pulse) { return }
-
-  loop {
-    if shared_state.change(Shared, (state, _) => state.count_down()) is some(party) {
-      number += 1
-      is_running = tasks.isolated(() => play_tide(season, number, party, pulse)) catch why {
-        Log.line("tide {number} was stopped: {why}")
-        shared_state.change(Shared, (state, tx) => state.call_off(edit tx, party))
-        true
-      }
-
-      if not is_running { return }
+  var number = season.first_tide
+  while wait_out_low_water(pulse) {
+    if number == season.first_tide and not archive.begin_season(season) {
+      shared_state.change(Shared, (state, tx) => state.hold_back(edit tx))
+      continue
     }
 
-    if not pulse.wait_for_beat() { return }
+    // This comes after that save, so that anyone who arrives during it is in the party.
+    party = shared_state.read(Shared, state => state.everyone())
+    is_running = tasks.isolated(() => play_tide(season, number, party, pulse)) catch why {
+      Log.line("tide {number} was stopped: {why}")
+      shared_state.change(Shared, (state, tx) => state.call_off(edit tx, party))
+      true
+    }
+
+    if not is_running { return }
+    number += 1
   }
 }
 
-// Waits for a beat on which the first tide is due and can be saved. The caller counts that beat, so
-// that anyone who comes during the save is in the party. Returns false if the server is shutting
-// down.
-fn wait_for_first_tide(season: Season, pulse: Pulse) -> Bool {
+// Waits for the beat on which a tide is due. Returns false if the server is shutting down.
+fn wait_out_low_water(pulse: Pulse) -> Bool {
   while pulse.wait_for_beat() {
-    if shared_state.read(Shared, state => state.beats_to_flood) > 1 {
-      _ = shared_state.change(Shared, (state, _) => state.count_down())
-    } else if archive.begin_season(season) {
-      return true
-    } else {
-      shared_state.change(Shared, (state, tx) => state.hold_back(edit tx))
-    }
+    if shared_state.change(Shared, (state, _) => state.count_down()) { return true }
   }
 
   false

@@ -72,11 +72,9 @@ pub fn my_tide_comes_at_the_same_beat(edit a: World, edit b: World) -> Bool fail
   proved require look_alike(a, b)
   claim result and look_alike(a, b)
 
-  match (a.shore.count_down(), b.shore.count_down()) {
-    (some(in_a), some(in_b)) => in_a.has(a.me) and in_b.has(b.me)
-    (none, none) => true
-    else => false
-  }
+  a.shore.count_down() == b.shore.count_down()
+    and a.shore.everyone().has(a.me)
+    and b.shore.everyone().has(b.me)
 }
 
 // The beach is the same for 1 to 5 people, for 6 to 10, and so on.

@@ -26,7 +26,7 @@ fn play(people: tide.Headcount, seed: Int, memory: Memory, script: Script?) -> S
   for number in 1..=2 {
     others = List.filled_by(people - 1, index => "player {index}")
     for other in others { rig.arrive(other) }
-    while rig.count_down() is none { rig.obey("me", ["look"]) }
+    while not rig.count_down() { rig.obey("me", ["look"]) }
 
     luck = Luck { scenery: rng.next(), secrets: rng.next() }
     var current = Tide(people, first_season.batch_for(number), memory, luck)

@@ -116,15 +116,19 @@ pub fn Shore.take_outbox(edit self, id: VisitorId) -> Outbox {
 
 // ## For the tide
 
-// Lets a beat of low water pass. If the tide is due, it returns the party that will play it, which
-// may be empty. A tide that waited for someone would tell them that they're alone.
-pub fn Shore.count_down(edit self) -> Party? {
-  claim if result is some(party) {
-    every id: VisitorId { party.has(id) == (@visitor(id) is not none) }
-  }
-
+// Lets a beat of low water pass, and returns whether the tide is due. It's due even if nobody is
+// here, since a tide that waited for someone would tell them that they're alone. The count stops at
+// 1, which is the forecast for anyone who comes while a tide waits to be saved.
+pub fn Shore.count_down(edit self) -> Bool {
+  if @beats_to_flood <= 1 { return true }
   @beats_to_flood -= 1
-  if @beats_to_flood > 0 { none } else { @visitors.keys() }
+  false
+}
+
+pub fn Shore.everyone(self) -> Party {
+  claim every id: VisitorId { result.has(id) == (@visitor(id) is not none) }
+
+  @visitors.keys()
 }
 
 // Puts off a tide that's due, until after another low water.
@@ -230,8 +234,7 @@ fn Shore.begin_low_water(edit self, edit tx: Tx) {
   @left_behind = Table()
   @beats_to_flood = ebb_beats
   notice = forecast(@beat, ebb_beats)
-  everyone: Party = @visitors.keys()
-  prove every id: VisitorId { everyone.has(id) == (@visitor(id) is not none) }
+  everyone = @everyone()
   for turn, id in everyone {
     invariant every index in 0..turn {
       has_heard(notice, (old self).visitor(everyone[index]), @visitor(everyone[index]))

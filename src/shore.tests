@@ -61,7 +61,7 @@ fn Rig.sent_to_party(edit self) -> Map<Text, Text> {
 
 fn Rig.party(self) -> Party { @seated.map(name => @ids[name]) }
 
-pub fn Rig.count_down(edit self) -> Party? { @shore.count_down() }
+pub fn Rig.count_down(edit self) -> Bool { @shore.count_down() }
 
 pub fn Rig.flood(edit self, number: Int, seated: [Text], views: [View]) {
   var tx = Tx.for_test()
@@ -143,8 +143,8 @@ test "a tide that's called off sends its party back to wait for the next" {
   rig.obey("Ann", ["look"])
   expect rig.sent_to("Ann").ends_with("waiting for the tide.\n")
 
-  for _ in 1..ebb_beats { expect rig.count_down() is none }
-  expect rig.count_down() is some(party) and party == [rig.ids["Ann"]]
+  for _ in 1..ebb_beats { expect not rig.count_down() }
+  expect rig.count_down() and rig.shore.everyone() == [rig.ids["Ann"]]
 }
 
 fn first_boulder(current: Tide) -> Spot {
