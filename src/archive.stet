@@ -39,12 +39,14 @@ fn Archive.add(edit self, tide: Int, recordings: [Recording]) {
   // **Recordings.** No one tide can crowd out the others.
   proved require recordings.size <= 10
 
-  @last_tide = tide
+  @last_tide = tide  // Saving it at the flood may have failed.
   for index, recording in recordings { @recordings.insert((tide, index), recording) }
 
   excess = max(@recordings.size() - max_recordings, 0)
   for key in @recordings.all().limit(excess).keys() { @recordings.remove(key) }
 }
+
+// ## Saves
 
 // Saves a season with the number of its first tide. Returns false if that tide has to be held back.
 pub fn begin_season(season: Season) -> Bool {
@@ -61,8 +63,15 @@ pub fn begin_season(season: Season) -> Bool {
   true
 }
 
+// Saves the number of one of a season's later tides. The tide goes on if this fails.
+pub fn save_number(tide: Int) {
+  database.change(rules.no_caller(), (archive, _) => archive.last_tide = tide) catch e {
+    Log.line("tide {tide} may not have been saved: {e}")
+  }
+}
+
 // The game goes on if this fails, with the recordings that it already had.
-pub fn save(tide: Int, recordings: [Recording]) {
+pub fn save_recordings(tide: Int, recordings: [Recording]) {
   proved require recordings.size <= 10
 
   database.change(rules.no_caller(), (archive, _) => archive.add(tide, recordings)) catch e {

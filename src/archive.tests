@@ -24,7 +24,7 @@ fn expect_fifty_waits(memory: Memory) {
 
 test "a pause of 50 beats lends a 50th wait and not a 51st, also after a restart" {
   with saved_state.Store = database.open_in("data") {
-    save(1, [visit_with_a_long_pause()])
+    save_recordings(1, [visit_with_a_long_pause()])
     expect_fifty_waits(database.state().memory())
     database.close()
   }
@@ -63,7 +63,7 @@ test "a tide of 200 dancers adds 10 recordings, and only the oldest make way for
 
     var crowded = Tide(200, 2, memory_of_only(:rest), Luck { scenery: 1, secrets: 2 })
     _ = play_out(edit crowded, _ => List.filled(200, Action.gesture(:dance)))
-    save(2, crowded.ebb(2).1)
+    save_recordings(2, crowded.ebb(2).1)
     database.close()
   }
 

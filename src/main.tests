@@ -130,7 +130,7 @@ fn main_with_faulty_tides() -> u8 {
   fragment = Fragment { situation: Situation { shells: Int.min_value() }, action: :rest }
   opened = database.open_in("data") catch _ { return 1 }
   with saved_state.Store = take opened {
-    archive.save(0, [Recording { origin: :visit(0, "Eve"), fragments: [fragment] }])
+    archive.save_recordings(0, [Recording { origin: :visit(0, "Eve"), fragments: [fragment] }])
   }
 
   main()

@@ -99,8 +99,9 @@ fn play_tide(season: Season, number: Int, party: Party, pulse: Pulse) -> Bool {
   first_views = tide.views()
   shared_state.change(Shared, (state, tx) => state.flood(edit tx, number, party, first_views))
 
-  // This keeps a restart from using the number again, even if the tide is cut off.
-  archive.save(number, [])
+  // This keeps a restart from using the number again, even if the tide is cut off. The first
+  // tide's number was saved with its season.
+  if number != season.first_tide { archive.save_number(number) }
 
   // This goes on even if everyone leaves, or those who are waiting would know that they had.
   while tide.beats_left > 0 {
@@ -113,7 +114,7 @@ fn play_tide(season: Season, number: Int, party: Party, pulse: Pulse) -> Bool {
   }
 
   (revealed, recordings) = tide.ebb(number)
-  archive.save(number, recordings)
+  archive.save_recordings(number, recordings)
   ebb = Frozen.of(revealed)
   shared_state.change(Shared, (state, tx) => state.ebb(edit tx, party, ebb))
   true
