@@ -109,7 +109,7 @@ fn credit(origin: Origin, own: [Origin]) -> Text {
 }
 
 // Lists the recorded moment behind every beat of a copy's tide.
-pub fn Unmasked.history(self, own: [Origin]) -> Text {
+pub fn Unmasked.trace(self, own: [Origin]) -> Text {
   :mimic(borrowings) = @truth else return "{@name} was a person, and borrowed nothing."
   var lines: List<Text> = ["What {@name} tried at each beat, and who did it first:"]
   for beat, loan in borrowings {

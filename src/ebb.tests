@@ -37,7 +37,7 @@ test "the ebb names everyone, and credits the mannerisms of the copies that were
 }
 
 test "a trace has a line for every beat" {
-  lines = cat.history([]).lines()
+  lines = cat.trace([]).lines()
   expect lines.size == 6
   expect lines[2] == "   2 east    the Widow (seed 2) at beat 11, all alone"
   expect lines[5] == "   5 bow     Eve (tide 4) at beat 31, after someone's wave"

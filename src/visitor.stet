@@ -1,12 +1,10 @@
 // One connected player: what they know, and what they have yet to be sent.
 import ./acquaintances { Acquaintances }
 import ./actions { Action }
-import ./archive
 import ./ballot { Ballot, Guess, Poll, SignedBallot }
 import ./commands
 import ./ebb { Ebb }
-import ./memory { Origin }
-import ./names
+import ./hindsight { Hindsight }
 import ./narration
 import ./score { Score }
 import ./standing { Standing }
@@ -50,8 +48,7 @@ pub type Visitor {
   outbox: Outbox = Outbox {},
   outing: Outing? = none,
   points: Int = 0,
-  last_ebb: Frozen<Ebb>? = none,
-  visits: List<Origin> = [],  // that were recorded, so that a copy's borrowings can say "YOU"
+  hindsight: Hindsight? = none,
 }
 
 // The view that their screen is drawn from, if they're on the beach.
@@ -119,7 +116,7 @@ pub fn Visitor.obey(edit self, line: Str) {
     :pledge(name) => @on_the_beach(outing => outing.pledge(name))
     :who => @on_the_beach(outing => outing.acquaintances())
     :locate(name) => @on_the_beach(outing => outing.locate(name))
-    :trace(name) => @tell(@history_of(name))
+    :trace(name) => @tell(@hindsight?.trace(name) else "Only the ebb can tell you that.")
     :help => @tell(commands.help)
     :quit => {
       @tell("You walk home over the dunes.")
@@ -133,13 +130,6 @@ fn Visitor.on_the_beach(edit self, command: fn(edit Outing) -> Text?) {
   edit outing = @outing else return @tell(still_waiting)
   reply = command(edit outing) else return
   @tell(reply)
-}
-
-fn Visitor.history_of(self, typed: Str) -> Text {
-  revealed = @last_ebb else return "Only the ebb can tell you that."
-  index = names.find(typed, revealed.figures.map(figure => figure.name))
-    else return "That doesn't pick out a name from tide {revealed.tide}."
-  revealed.figures[index].history(@visits)
 }
 
 fn Outing.extend_plan(edit self, plan: [Action]) -> Text? {
@@ -247,22 +237,20 @@ pub fn Visitor.ebb(edit self, revealed: Frozen<Ebb>, poll: Poll, standing: Stand
   }
 
   outing = @outing.take() else panic("only those on the beach see its ebb")
-  name = outing.seen.me.name
-  @tell("\n{revealed.value.who_was_who(poll, name, outing.met.names(), @visits)}")
-
-  me = revealed.figures.first_where(figure => figure.name == name)
+  me = revealed.figures.first_where(figure => figure.name == outing.seen.me.name)
     else panic("the ebb has everyone")
-  earned = Score(revealed.value, me, poll)
+  earlier_visits = @hindsight?.visits() else []
+
+  @tell("\n{revealed.value.who_was_who(poll, me.name, outing.met.names(), earlier_visits)}")
+  @award(Score(revealed.value, me, poll))
+  @tell(standing.line(me.name))
+  @hindsight = Hindsight(revealed, me, earlier_visits)
+}
+
+fn Visitor.award(edit self, earned: Score) {
   @points += earned.points()
   @tell("\nYour score is {earned.points()}, which makes {@points} since you arrived.")
   for line in earned.lines() { @tell(line) }
-  @tell(standing.line(name))
-
-  @last_ebb = revealed
-
-  // This keeps one more than the sea does, since this tide's traces may still name the oldest.
-  if @visits.size > archive.max_recordings { _ = @visits.remove(0) }
-  if me.was_recorded { @visits.push(:visit(revealed.tide, name)) }
 }
 
 pub fn Visitor.call_off(edit self) {

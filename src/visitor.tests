@@ -1,6 +1,7 @@
 import ./memory { Memory, Recording }
 import ./staging { first_season, huddle, memory_of_only, play_out, stage }
 import ./tide { Luck, Tide }
+import ./archive
 
 fn on_beach(rows: [Str]) -> Visitor {
   var visitor = Visitor()
