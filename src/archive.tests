@@ -1,7 +1,7 @@
 import random
 import system { FakeDisk }
 import ./actions { Action }
-import ./memory { Origin, Trace }
+import ./memory { Origin, Bookmark }
 import ./staging { memory_of_only, play_out, record_ann }
 import ./tide { Luck, Tide }
 
@@ -16,7 +16,7 @@ fn visit_with_a_long_pause() -> Recording {
 
 fn expect_fifty_waits(memory: Memory) {
   var rng = random.new(1)
-  last_wait = Trace { recording: memory.recordings.size - 1, beat: 57 }
+  last_wait = Bookmark { recording: memory.recordings.size - 1, beat: 57 }
   now = memory.fragment(last_wait).situation
   expect memory.recall(now, last_wait, 49, [:rest], edit rng) == last_wait
   expect memory.fragment(memory.recall(now, last_wait, 50, [:rest], edit rng)).action != :rest

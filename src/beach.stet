@@ -264,7 +264,7 @@ fn held_sites(figures: [Figure]) -> List<Spot> {
 // Counts a beat of work for a figure that has a partner. The later of the two finishes the task.
 fn Beach.heave(edit self, index: Size) {
   var grip = @figures[index].grip else return
-  partner = @partner_of(index, grip.site)
+  partner = @other_holder(index, grip.site)
   grip.beats_shared = if partner is none { 0 } else { grip.beats_shared + 1 }
   if partner is some(other)
       and other < index
@@ -279,7 +279,7 @@ fn Beach.heave(edit self, index: Size) {
   @figures[index].grip = grip
 }
 
-fn Beach.partner_of(self, index: Size, site: Spot) -> Size? {
+fn Beach.other_holder(self, index: Size, site: Spot) -> Size? {
   for other, figure in @figures {
     if other != index and figure.grip?.site == site { return other }
   }

@@ -19,18 +19,20 @@ pub data Fragment { situation: Situation, action: Action }
 pub data Recording { origin: Origin, fragments: List<Fragment> } where fragments.size > 0
 
 // Where to find a fragment.
-pub data Trace { recording: Size, beat: Size }
+pub data Bookmark { recording: Size, beat: Size }
 
 pub data Memory { recordings: List<Recording> } where recordings.size > 0
 
-pub fn Memory.fragment(self, at: Trace) -> Fragment { @recordings[at.recording].fragments[at.beat] }
+pub fn Memory.fragment(self, at: Bookmark) -> Fragment {
+  @recordings[at.recording].fragments[at.beat]
+}
 
 // Whether there is such a moment, and this is what was done at it.
-pub spec fn Memory.records(self, at: Trace, action: Action) -> Bool {
+pub spec fn Memory.records(self, at: Bookmark, action: Action) -> Bool {
   @has(at) and @recordings[at.recording].fragments[at.beat].action == action
 }
 
-pub spec fn Memory.has(self, at: Trace) -> Bool {
+pub spec fn Memory.has(self, at: Bookmark) -> Bool {
   at.recording < @recordings.size and at.beat < @recordings[at.recording].fragments.size
 }
 
@@ -43,7 +45,7 @@ spec fn pause_before(beat: Int, fragments: [Fragment]) -> Int {
 }
 
 // This is N for the Nth wait in a row in its recording, and 0 for any other moment.
-pub spec fn Memory.pause_at(self, at: Trace) -> Int {
+pub spec fn Memory.pause_at(self, at: Bookmark) -> Int {
   if @has(at) {
     pause_before(at.beat + 1, @recordings[at.recording].fragments)
   } else {
@@ -52,13 +54,13 @@ pub spec fn Memory.pause_at(self, at: Trace) -> Int {
 }
 
 // How many waits in a row a copy's trail ends with.
-pub spec fn Memory.final_pause(self, trail: [Trace]) -> Int {
+pub spec fn Memory.final_pause(self, trail: [Bookmark]) -> Int {
   last = trail.last() else return 0
   if @records(last, :rest) { @final_pause(trail[..trail.size - 1]) + 1 } else { 0 }
 }
 
 // Each Nth wait in a row is from a moment that was at least the Nth in a row.
-pub spec fn Memory.allows_pauses(self, trail: [Trace]) -> Bool {
+pub spec fn Memory.allows_pauses(self, trail: [Bookmark]) -> Bool {
   every beat, at in trail { @final_pause(trail[..beat + 1]) <= @pause_at(at) }
 }
 
@@ -68,23 +70,23 @@ pub spec fn Memory.allows_pauses(self, trail: [Trace]) -> Bool {
 pub fn Memory.recall(
   self,
   now: Situation,
-  previous: Trace?,
+  previous: Bookmark?,
   pause: Size,
   possible: [Action],
   edit rng: Rng,
-) -> Trace {
+) -> Bookmark {
   claim @has(result)
   claim if @records(result, :rest) { @pause_at(result) > pause }
 
-  follow_on = previous.map(last => Trace { ..last, beat: last.beat + 1 })
-  var best: Trace? = none, lowest = Int.max_value()
+  follow_on = previous.map(last => Bookmark { ..last, beat: last.beat + 1 })
+  var best: Bookmark? = none, lowest = Int.max_value()
   for index, recording in @recordings {
     var waits = 0
     for beat, fragment in recording.fragments {
       invariant waits == pause_before(beat, recording.fragments)
 
       waits = if fragment.action is :rest { waits + 1 } else { 0 }
-      candidate = Trace { recording: index, beat }
+      candidate = Bookmark { recording: index, beat }
       var cost = now.difference(fragment.situation) + rng.below(whim)
       if recording.origin is :seeded(_, _) { cost += seeded_penalty }
       if follow_on == candidate { cost -= follow_on_bonus }

@@ -23,7 +23,7 @@ test "a moment is passed over if its action can't be done now" (seed: u64) {
 test "a copy stays with a recording until something else happens" (seed: u64) {
   var rng = random.new(seed)
   memory = memory_of([(by_a_shell, :gather), (by_a_shell, :stack), (greeted, :gesture(:bow))])
-  previous = Trace { recording: 0, beat: 0 }
+  previous = Bookmark { recording: 0, beat: 0 }
   expect memory.recall(by_a_shell, previous, 0, anything, edit rng).beat == 1
   expect memory.recall(greeted, previous, 0, anything, edit rng).beat == 2
 }

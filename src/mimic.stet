@@ -1,7 +1,8 @@
-// The mind of a copy. It has no habits of its own, and knows only what its figure has seen.
+// The mind of a copy. It has no habits of its own, and knows only what its figure has seen. The
+// code calls a copy a mimic, since `copy` is a reserved word in Stet.
 import random { Rng }
 import ./actions { Action }
-import ./memory { Memory, Trace }
+import ./memory { Memory, Bookmark }
 import ./situation { Situation }
 import ./view { View }
 
@@ -9,7 +10,7 @@ pub type Mimic {
   whims: Rng,
   situation: Situation = Situation {},
   pause: Size = 0,  // how many beats in a row it had stood still, when it last chose
-  pub readonly trail: List<Trace> = [],  // where each beat's action came from
+  pub readonly trail: List<Bookmark> = [],  // where each beat's action came from
 }
 
 pub fn Mimic.new(whims: Rng) -> Mimic { Mimic { whims } }

@@ -3,7 +3,7 @@ import random { Rng }
 import ./actions { Action }
 import ./beach { Beach }
 import ./ebb { Borrowing, Ebb, Truth, Unmasked }
-import ./memory { Memory, Origin, Recording, Trace }
+import ./memory { Memory, Origin, Recording, Bookmark }
 import ./mimic { Mimic }
 import ./names { Batch }
 import ./recorder { Recorder }
@@ -276,7 +276,7 @@ fn Mind.truth(self, memory: Memory) -> Truth {
   }
 }
 
-fn borrowing(memory: Memory, at: Trace) -> Borrowing {
+fn borrowing(memory: Memory, at: Bookmark) -> Borrowing {
   Borrowing {
     origin: memory.recordings[at.recording].origin,
     beat: at.beat,

@@ -114,7 +114,7 @@ pub fn Visitor.obey(edit self, line: Str) {
     :look => @on_the_beach(outing => narration.picture(outing.seen))
     :guess(guess, name) => @on_the_beach(outing => outing.guess(guess, name))
     :pledge(name) => @on_the_beach(outing => outing.pledge(name))
-    :who => @on_the_beach(outing => outing.acquaintances())
+    :who => @on_the_beach(outing => outing.who())
     :locate(name) => @on_the_beach(outing => outing.locate(name))
     :trace(name) => @tell(@hindsight?.trace(name) else "Only the ebb can tell you that.")
     :help => @tell(commands.help)
@@ -168,7 +168,7 @@ fn Outing.locate(self, typed: Text?) -> Text {
   narration.directions(@seen, name, @met.last_seen[name])
 }
 
-fn Outing.acquaintances(self) -> Text {
+fn Outing.who(self) -> Text {
   if @met.last_seen.is_empty() { return "You've met nobody yet." }
   entries = @met.names().map(name => if @ballot.pledged == name {
     "{name} (pledged)"
