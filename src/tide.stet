@@ -24,6 +24,19 @@ pub type Headcount = Int where 0 <= it <= max_people
 // tell them nothing about who is who.
 pub data Luck { scenery: u64, secrets: u64 }
 
+// What a tide's secrets decide: who gets which figure, which visits are recorded, and how each
+// figure's copy chooses.
+type Draw = lots | sieve | whims(figure: Size)
+
+// Each draw has a stream of its own, so that none affects another.
+fn Draw.stream(self, secrets: u64) -> Rng {
+  random.stream(secrets, match self {
+    :sieve => -1
+    :lots => 0
+    :whims(figure) => figure + 1
+  })
+}
+
 // A seat is a person's place in the party. An understudy chooses as a copy would, and is ignored.
 // Without it, a player could count the copies by timing a beat.
 type Mind = person(seat: Size, recorder: Recorder, understudy: Mimic) | mimic(Mimic)
@@ -76,15 +89,14 @@ fn draw_lots(people: Size, figures: Size, secrets: u64) -> List<Size> {
     every earlier in 0..later { result[earlier] != result[later] }
   }
 
-  var rng = random.stream(secrets, 0)
+  var rng = Draw.lots.stream(secrets)
   var seats: List<Size> = List.filled_by(figures, figure => figure)
   rng.shuffle(edit seats)
   seats.truncate(people)
   seats
 }
 
-// Stream 0 is for the lots, and -1 for the sieve.
-fn new_mimic(secrets: u64, figure: Size) -> Mimic { Mimic(random.stream(secrets, figure + 1)) }
+fn new_mimic(secrets: u64, figure: Size) -> Mimic { Mimic(Draw.whims(figure).stream(secrets)) }
 
 // The figures are named and placed first. Then people draw lots for them, and copies get the rest.
 pub fn Tide.new(people: Headcount, batch: Batch, take memory: Memory, luck: Luck) -> Tide {
@@ -113,7 +125,7 @@ pub fn Tide.new(people: Headcount, batch: Batch, take memory: Memory, luck: Luck
     minds[figure] = :person(seat, Recorder(View(beach, figure)), new_mimic(luck.secrets, figure))
   }
 
-  Tide { beach, memory, minds, seats, sieve: random.stream(luck.secrets, -1) }
+  Tide { beach, memory, minds, seats, sieve: Draw.sieve.stream(luck.secrets) }
 }
 
 // What each person sees.
