@@ -1,7 +1,7 @@
 // Puts a View into words and a small map.
 import ./actions { Action, Task }
 import ./sand { Offset }
-import ./view { sight, Sighting, View }
+import ./view { Hold, sight, Sighting, View }
 
 table burden(task: Task) -> Str {
   :lift  => "a boulder"
@@ -40,30 +40,23 @@ fn symbol(seen: View, offset: Offset) -> Text {
 
 fn own_caption(seen: View) -> Text {
   shells = seen.me.shells.with_noun("shell", "shells")
-  holding = if seen.me.hold is some(hold) and not hold.is_done {
-    ", holding {burden(hold.task)}"
-  } else {
-    ""
-  }
+  here = Offset { east: 0, south: 0 }
+  "@ you, {seen.me.name}, with {shells}{holding(seen.me.hold)}{underfoot(seen, here)}"
+}
 
-  "@ you, {seen.me.name}, with {shells}{holding}{underfoot(seen, Offset { east: 0, south: 0 })}"
+fn caption(seen: View, other: Sighting) -> Text {
+  place = "{bearing(other.offset)}{underfoot(seen, other.offset)}"
+  "{other.name.first_bytes(1)} {other.name}, {place}{holding(other.hold)}"
+}
+
+fn holding(hold: Hold?) -> Text {
+  if hold is some(held) and not held.is_done { ", holding {burden(held.task)}" } else { "" }
 }
 
 // Names what a figure hides on the map.
 fn underfoot(seen: View, offset: Offset) -> Text {
   thing = seen.thing_at(offset) else return ""
   ", on {thing.symbol}"
-}
-
-fn caption(seen: View, other: Sighting) -> Text {
-  holding = if other.hold is some(hold) and not hold.is_done {
-    ", holding {burden(hold.task)}"
-  } else {
-    ""
-  }
-
-  place = "{bearing(other.offset)}{underfoot(seen, other.offset)}"
-  "{other.name.first_bytes(1)} {other.name}, {place}{holding}"
 }
 
 // `offset` is where the figure was last seen, which it may have left if it's out of sight.
