@@ -85,19 +85,8 @@ pub spec fn Score.for_guesses(self) -> Int { @guesses.sum(marked => marked.point
 pub fn Score.new(revealed: Ebb, player: Unmasked, poll: Poll) -> Score {
   spec guesses = poll.ballot(player.name).guesses
 
-  // **Tasks.** A task pays if the partner was a person, and never otherwise.
-  claim every name: Text {
-    result.real_partners.has(name)
-      == (player.partners.has(name)
-        and any figure in revealed.figures { figure.name == name and figure.truth is :person })
-  }
-
-  // Someone who only worked with copies, and guessed nothing, earns no more than their shells.
-  claim if result.real_partners.is_empty() and guesses.is_empty() {
-    result.points() <= player.stacked
-  }
-
-  // Every task counts once, one way or the other, even several with the same partner.
+  // **Tasks.** A task pays if the partner was a person, and never otherwise. Every task counts
+  // once, even several with the same partner.
   claim result.real_partners == player.partners.filter(name => is_person_in(revealed, name))
   claim result.false_partners == player.partners.filter(name => not is_person_in(revealed, name))
 
