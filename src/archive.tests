@@ -1,7 +1,7 @@
 import random
 import system { FakeDisk }
 import ./actions { Action }
-import ./memory { Origin, Bookmark }
+import ./memory { Bookmark, Origin }
 import ./staging { memory_of_only, play_out, record_ann }
 import ./tide { Luck, Tide }
 

@@ -2,7 +2,7 @@
 // code calls a copy a mimic, since `copy` is a reserved word in Stet.
 import random { Rng }
 import ./actions { Action }
-import ./memory { Memory, Bookmark }
+import ./memory { Bookmark, Memory }
 import ./situation { Situation }
 import ./view { View }
 

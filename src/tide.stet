@@ -3,7 +3,7 @@ import random { Rng }
 import ./actions { Action }
 import ./beach { Beach }
 import ./ebb { Borrowing, Ebb, Truth, Unmasked }
-import ./memory { Memory, Origin, Recording, Bookmark }
+import ./memory { Bookmark, Memory, Origin, Recording }
 import ./mimic { Mimic }
 import ./names { Batch }
 import ./recorder { Recorder }
