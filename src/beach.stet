@@ -196,6 +196,7 @@ pub fn Beach.advance(edit self, attempts: [Action]) {
       }
     }
 
+    // A task is finished on the turn of the later of its two figures.
     invariant every feat in @feats[(old @feats).size..] {
       feat.second < turn and is_earned(feat, @figures)
     }
